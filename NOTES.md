@@ -1,0 +1,23 @@
+# Notes
+
+## Open questions
+SPEC.md leaves the machine to be invented. These are the choices that its owner may want otherwise.
+
+- **What is a memory cycle?** Here it's one read or write of a variable or of a frame's mark, and
+  the package returns counts of them. Instruction fetches and operands are free.
+- **Does a register above the running level "differ"?** Here it does. Such a register counts as
+  empty, so it's loaded again when its level comes back into use, even with the frame it held before.
+- **May a procedure outlive its enclosing frame if nobody calls it?** Here it may be stored and
+  returned freely, and only a call traps.
+
+## Rules that must always hold
+1. A passed procedure sees the variables of the place where it was created, whoever calls it.
+2. After every call, return and outward jump, the scope registers match the chain of enclosing
+   frames.
+3. Calling a procedure whose enclosing frame has ended traps, even if a new frame has taken its
+   place in memory.
+4. A parameter that's a routine is evaluated again on every read.
+5. Reaching a variable costs the same however deep the nesting or the recursion is.
+6. A call reloads only the scope registers that differ.
+7. No instruction bytes can crash or hang the program that runs them. They're refused, or they
+   trap, or they use up the instructions that they were allowed.

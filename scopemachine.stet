@@ -1,0 +1,3 @@
+// A processor that addresses variables by nesting level and offset.
+
+pub module
