@@ -1,0 +1,202 @@
+// The frames that are in progress, and the scope registers that point into them.
+//
+// Only this module changes either, so its claims hold whatever instructions the machine runs.
+
+pub const register_count = 32
+
+// How deeply a procedure is nested. The main program is at level 0.
+pub type Level = u8 where it < register_count
+
+// What the processor remembers about a call, apart from its place among the other frames. The
+// frame's variables are the words in start..end. The other two are positions of instructions.
+pub data Call { start: u32, end: u32, procedure: u32, called_from: u32 }
+
+// A frame's mark. Its caller is the frame below it, and `enclosing` is the position of the frame
+// whose variables it sees at the next level out. No two frames ever have the same serial.
+pub data Frame { serial: Int, enclosing: u32, level: Level, call: Call }
+
+// A register has a copy of its frame's bounds, so that reaching a variable needs no mark.
+pub data Register { frame: u32, start: u32, end: u32 }
+
+// Identifies one frame for good. The position alone wouldn't, since later frames reuse it.
+pub data FrameId { position: u32, serial: Int }
+
+pub type FrameStack {
+  pub readonly frames: List<Frame>,
+  // The registers above `level` count as empty, and hold leftovers.
+  pub readonly registers: [Register; register_count],
+  pub readonly level: Level = 0,
+  // How many frames have been entered, which is also the latest serial.
+  pub readonly calls: Int = 0,
+  pub readonly register_loads: Int = 0,
+}
+  claim 1 <= @frames.size <= 1 << 32
+  claim is_nested(@frames)
+  claim every frame in @frames { frame.serial <= @calls }
+
+  // The scope registers match the chain of frames that enclose the running one.
+  claim holds_chain(@registers, @level, @frames, @frames.size - 1)
+
+// Starts with the main program's frame, which never ends.
+pub fn FrameStack.new(call: Call) -> FrameStack {
+  claim result.frames == [Frame { serial: 0, enclosing: 0, level: 0, call }]
+
+  FrameStack {
+    frames: [Frame { serial: 0, enclosing: 0, level: 0, call }],
+    registers: [Register { frame: 0, start: call.start, end: call.end }; register_count],
+  }
+}
+
+// Identifies the frame that the running code sees at a level.
+pub fn FrameStack.visible(self, level: Level) -> FrameId {
+  require level <= @level
+  claim @is_live(result) and result.position == enclosing_at(@frames, @frames.size - 1, level)
+
+  proof chain_is_walk(@registers, @level, @frames, @frames.size - 1, level)
+  position = @registers[level].frame
+  FrameId { position, serial: @frames[position].serial }
+}
+
+pub fn FrameStack.is_live(self, id: FrameId) -> Bool {
+  id.position < @frames.size and @frames[id.position].serial == id.serial
+}
+
+// Starts a frame that's nested directly inside the one at `enclosing`, which needn't be visible.
+pub fn FrameStack.enter(edit self, enclosing: u32, call: Call) {
+  require enclosing < @frames.size < 1 << 32
+  require @frames[enclosing].level + 1 < register_count
+
+  // The new frame has the given surroundings, and a serial that no frame has had before.
+  claim @calls == old @calls + 1 and @level == (old @frames)[enclosing].level + 1
+  claim @frames == old @frames + [Frame { serial: @calls, enclosing, level: @level, call }]
+  claim loaded_only_what_differs(old self, self)
+
+  level: Level = @frames[enclosing].level + 1
+  @register_loads += reload(edit @registers, @level, @frames, enclosing) + 1
+  @registers[level] = Register { frame: u32(@frames.size), start: call.start, end: call.end }
+  @level = level
+  @calls += 1
+  @frames.push(Frame { serial: @calls, enclosing, level, call })
+}
+
+// Ends every frame above the one at `position`. A return ends one, and an outward jump any number.
+pub fn FrameStack.unwind_to(edit self, position: u32) {
+  require position < @frames.size
+  claim @frames == (old @frames)[..position + 1] and @calls == old @calls
+  claim loaded_only_what_differs(old self, self)
+
+  @register_loads += reload(edit @registers, @level, @frames, position)
+  @level = @frames[position].level
+  @frames.truncate(Int(position) + 1)
+}
+
+// Points the registers at the chain of the frame at `target`, and returns how many it loaded.
+//
+// It works outward, and stops at the first register that's already right, since all below that
+// are right too. That isn't so of a leftover above `in_use`, which can name the right frame after
+// the registers below it have moved on.
+fn reload(
+  edit registers: [Register; register_count],
+  in_use: Level,
+  frames: [Frame],
+  target: u32,
+) -> Int {
+  proved require is_nested(frames) and target < frames.size
+  proved require holds_chain(registers, in_use, frames, registers[in_use].frame)
+
+  spec innermost = frames[target].level
+
+  claim holds_chain(registers, innermost, frames, target)
+  claim 0 <= result <= innermost
+  claim every at in 0..register_count {
+    if innermost - result < at <= innermost {
+      at > in_use or registers[at] != (old registers)[at]
+    } else {
+      registers[at] == (old registers)[at]
+    }
+  }
+
+  claim innermost - result <= in_use
+
+  var position = target, level = frames[target].level
+  while level > in_use or registers[level].frame != position {
+    invariant position < frames.size and frames[position].level == level <= innermost
+    invariant if level == innermost {
+      position == target
+    } else {
+      registers[innermost].frame == target
+        and frames[registers[level + 1].frame].enclosing == position
+    }
+
+    invariant every at in 0..register_count {
+      if level < at <= innermost {
+        describes(registers[at], at, frames)
+          and (at > in_use or registers[at] != (old registers)[at])
+      } else {
+        registers[at] == (old registers)[at]
+      }
+    }
+
+    invariant every at in level + 2..=innermost {
+      frames[registers[at].frame].enclosing == registers[at - 1].frame
+    }
+
+    frame = frames[position]
+    registers[level] = Register { frame: position, start: frame.call.start, end: frame.call.end }
+    position = frame.enclosing
+    level -= 1
+  }
+
+  frames[target].level - level
+}
+
+// Each frame but the first is enclosed by an older one, which is one level further out.
+pub spec fn is_nested(frames: [Frame]) -> Bool {
+  frames.size > 0 and frames[0].level == 0 and every i in 1..frames.size {
+    frames[i].enclosing < i and frames[frames[i].enclosing].level + 1 == frames[i].level
+  }
+}
+
+// The register at `level` has the frame at `top`, and each one below has the frame that encloses
+// the one above it.
+pub spec fn holds_chain(registers: [Register], level: Int, frames: [Frame], top: Int) -> Bool {
+  0 <= level < registers.size
+    and registers[level].frame == top
+    and (every at in 0..=level { describes(registers[at], at, frames) })
+    and every at in 1..=level {
+      frames[registers[at].frame].enclosing == registers[at - 1].frame
+    }
+}
+
+pub spec fn describes(register: Register, level: Int, frames: [Frame]) -> Bool {
+  frames.get(register.frame) is some(frame)
+    and frame.level == level
+    and frame.call.start == register.start
+    and frame.call.end == register.end
+}
+
+// The frame that a machine without registers would find at `level`, by following the links.
+pub spec fn enclosing_at(frames: [Frame], from: Int, level: Int) -> Int {
+  decreases max(from, 0)
+
+  frame = frames.get(from) else return from
+  if frame.level <= level or frame.enclosing >= from { return from }
+  enclosing_at(frames, frame.enclosing, level)
+}
+
+// The loads that were counted are the innermost registers, and exactly those have changed.
+pub spec fn loaded_only_what_differs(before: FrameStack, after: FrameStack) -> Bool {
+  loads = after.register_loads - before.register_loads
+  0 <= loads <= after.level and every at in 0..=after.level {
+    (at > after.level - loads) == (at > before.level or after.registers[at] != before.registers[at])
+  }
+}
+
+proof fn chain_is_walk(registers: [Register], level: Int, frames: [Frame], top: Int, wanted: Int) {
+  require is_nested(frames), holds_chain(registers, level, frames, top), 0 <= wanted <= level
+  claim registers[wanted].frame == enclosing_at(frames, top, wanted)
+
+  if wanted < level {
+    chain_is_walk(registers, level - 1, frames, registers[level - 1].frame, wanted)
+  }
+}
