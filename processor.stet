@@ -1,0 +1,195 @@
+// Carries out instructions.
+//
+// All frames keep their words on one stack. A frame's variables come first, starting with its
+// parameters, and the operands that it's working on lie above them.
+
+import ./frames { Call, FrameStack }
+import ./instructions { Instruction }
+
+pub type Word = unset | integer(Int)
+
+pub table Trap     | message: Str {
+  overflow         | "the result doesn't fit in 64 bits"
+  division_by_zero | "division by zero"
+  wrong_kind       | "this kind of word can't be used here"
+  missing_operand  | "the frame has too few operands"
+  no_such_level    | "that level isn't visible from here"
+  no_such_variable | "the frame has no variable at that offset"
+  unset_variable   | "nothing has been stored in the variable"
+  no_caller        | "the main program has no caller to return to"
+  ran_past_end     | "the procedure ran past its last instruction"
+  out_of_words     | "the stack has reached Limits.words"
+  out_of_frames    | "the stack has reached Limits.frames"
+}
+
+pub type Status = ready | halted | trapped(Trap)
+
+// The size of the machine's memory. The host's memory is only taken as the stack grows.
+pub data Limits { words: u32 = 1 << 24, frames: u32 = 1 << 22 }
+
+pub type Processor {
+  instructions: List<Instruction>,
+  limits: Limits,
+  pub readonly stack: FrameStack,
+  pub readonly words: List<Word>,
+  // The position of the instruction that runs next, or of the one that halted or trapped.
+  pub readonly position: Int = 1,
+  pub readonly status: Status = :ready,
+  pub readonly results: List<Int> = [],
+}
+
+// The first instruction has to be the main program's `begin`, and the limits have to leave room
+// for its frame.
+pub fn Processor.new(
+  take instructions: List<Instruction>,
+  arguments: [Int],
+  limits: Limits,
+) -> Processor {
+  var words = arguments.map(number => Word.integer(number))
+  words.grow_by(instructions[0].words, :unset)
+  call = Call { start: 0, end: u32(words.size), procedure: 0, called_from: 0 }
+  Processor { instructions, limits, stack: FrameStack.new(call), words }
+}
+
+pub fn Processor.run(edit self, max_instructions: Int) {
+  var left = max_instructions
+  while left > 0 and @status is :ready {
+    left -= 1
+    @position = @execute(@instructions[@position]) catch trap {
+      @status = :trapped(trap)
+      return
+    }
+  }
+}
+
+// Returns the position of the instruction to run next.
+inline fn Processor.execute(edit self, instruction: Instruction) -> Int fails Trap {
+  match instruction.opcode {
+    :halt => {
+      @status = :halted
+      return @position
+    }
+    :output => @results.push(@pop_integer())
+    :push => @push(:integer(instruction.operand))
+    :drop => _ = @pop()
+    :duplicate => {
+      word = @pop()
+      @push(word)
+      @push(word)
+    }
+    :add => @combine((a, b) => a.checked_add(b) else fail Trap.overflow)
+    :subtract => @combine((a, b) => a.checked_sub(b) else fail Trap.overflow)
+    :multiply => @combine((a, b) => a.checked_mul(b) else fail Trap.overflow)
+    :divide => @combine(quotient)
+    :remainder => @combine(remainder)
+    :equal => @combine((a, b) => Int(a == b))
+    :less => @combine((a, b) => Int(a < b))
+    :jump => return instruction.operand
+    :jump_if_zero => if @pop_integer() == 0 { return instruction.operand }
+    :load => @load(@locate(instruction))
+    :store => @store(@locate(instruction))
+    :begin => fail :ran_past_end
+    :call => return @call(instruction.operand)
+    :leave => return @leave()
+  }
+
+  @position + 1
+}
+
+// Operands
+
+inline fn Processor.push(edit self, word: Word) fails Trap {
+  if @words.size >= @limits.words { fail :out_of_words }
+  @words.push(word)
+}
+
+inline fn Processor.operand_count(self) -> Int { @words.size - @stack.registers[@stack.level].end }
+
+inline fn Processor.pop(edit self) -> Word fails Trap {
+  if @operand_count() < 1 { fail :missing_operand }
+  @words.pop() else panic("an operand is on the stack")
+}
+
+inline fn Processor.pop_integer(edit self) -> Int fails Trap {
+  :integer(number) = @pop() else fail :wrong_kind
+  number
+}
+
+inline fn Processor.combine(edit self, operation: fn(Int, Int) -> Int fails Trap) fails Trap {
+  right = @pop_integer()
+  left = @pop_integer()
+  @words.push(:integer(operation(left, right)))
+}
+
+fn quotient(dividend: Int, divisor: Int) -> Int fails Trap {
+  if divisor == 0 { fail :division_by_zero }
+  dividend.checked_div(divisor) else fail :overflow
+}
+
+fn remainder(dividend: Int, divisor: Int) -> Int fails Trap {
+  if divisor == 0 { fail :division_by_zero }
+
+  // The smallest integer has a remainder by -1, though its quotient overflows.
+  if divisor == -1 { 0 } else { dividend % divisor }
+}
+
+// Variables
+
+// Returns where the variable that an instruction names is on the stack. It reads one register,
+// and no frame.
+inline fn Processor.locate(self, instruction: Instruction) -> Int fails Trap {
+  if instruction.level > @stack.level { fail :no_such_level }
+  register = @stack.registers[instruction.level]
+  place = Int(register.start) + instruction.words
+  if place >= register.end { fail :no_such_variable }
+  place
+}
+
+inline fn Processor.load(edit self, place: Int) fails Trap {
+  word = @words[place]
+  if word is :unset { fail :unset_variable }
+  @push(word)
+}
+
+inline fn Processor.store(edit self, place: Int) fails Trap { @words[place] = @pop() }
+
+// Calls
+
+inline fn Processor.call(edit self, procedure: Int) -> Int fails Trap {
+  level = @instructions[procedure].level - 1
+  if level > @stack.level { fail :no_such_level }
+  @enter(procedure, @stack.registers[level].frame)
+}
+
+// The arguments stay where the caller pushed them, and become the new frame's first variables.
+inline fn Processor.enter(edit self, procedure: Int, enclosing: u32) -> Int fails Trap {
+  header = @instructions[procedure]
+  if @operand_count() < header.count { fail :missing_operand }
+  if @stack.frames.size >= @limits.frames { fail :out_of_frames }
+
+  start = @words.size - header.count
+  end = @words.size + header.words
+  if end > @limits.words { fail :out_of_words }
+
+  @words.grow_by(header.words, :unset)
+  @stack.enter(enclosing, Call {
+    start: u32(start),
+    end: u32(end),
+    procedure: u32(procedure),
+    called_from: u32(@position),
+  })
+
+  procedure + 1
+}
+
+inline fn Processor.leave(edit self) -> Int fails Trap {
+  running = @stack.frames.size - 1
+  if running == 0 { fail :no_caller }
+
+  answer = @pop()
+  call = @stack.frames[running].call
+  @stack.unwind_to(u32(running - 1))
+  @words.truncate(call.start)
+  @words.push(answer)
+  Int(call.called_from) + 1
+}
