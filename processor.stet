@@ -27,6 +27,21 @@ pub type Status = ready | halted | trapped(Trap)
 // The size of the machine's memory. The host's memory is only taken as the stack grows.
 pub data Limits { words: u32 = 1 << 24, frames: u32 = 1 << 22 }
 
+// The work that a program has done. A memory cycle reads or writes one variable, or one frame's
+// mark. Instructions and operands are taken to be inside the processor, and cost no cycles.
+pub data Cycles {
+  instructions: Int = 0,
+  register_loads: Int = 0,
+  variable_reads: Int = 0,
+  variable_writes: Int = 0,
+  mark_reads: Int = 0,
+  mark_writes: Int = 0,
+}
+
+pub fn Cycles.memory(self) -> Int {
+  @variable_reads + @variable_writes + @mark_reads + @mark_writes
+}
+
 pub type Processor {
   instructions: List<Instruction>,
   limits: Limits,
@@ -36,6 +51,8 @@ pub type Processor {
   pub readonly position: Int = 1,
   pub readonly status: Status = :ready,
   pub readonly results: List<Int> = [],
+  // This leaves out what the frame stack counts.
+  counted: Cycles = Cycles {},
 }
 
 // The first instruction has to be the main program's `begin`, and the limits have to leave room
@@ -51,10 +68,21 @@ pub fn Processor.new(
   Processor { instructions, limits, stack: FrameStack.new(call), words }
 }
 
+pub fn Processor.cycles(self) -> Cycles {
+  // A register is loaded from its frame's mark, unless the frame is the one that's being entered.
+  Cycles {
+    ..@counted,
+    register_loads: @stack.register_loads,
+    mark_reads: @counted.mark_reads + @stack.register_loads - @stack.calls,
+    mark_writes: @stack.calls,
+  }
+}
+
 pub fn Processor.run(edit self, max_instructions: Int) {
   var left = max_instructions
   while left > 0 and @status is :ready {
     left -= 1
+    @counted.instructions += 1
     @position = @execute(@instructions[@position]) catch trap {
       @status = :trapped(trap)
       return
@@ -147,11 +175,15 @@ inline fn Processor.locate(self, instruction: Instruction) -> Int fails Trap {
 
 inline fn Processor.load(edit self, place: Int) fails Trap {
   word = @words[place]
+  @counted.variable_reads += 1
   if word is :unset { fail :unset_variable }
   @push(word)
 }
 
-inline fn Processor.store(edit self, place: Int) fails Trap { @words[place] = @pop() }
+inline fn Processor.store(edit self, place: Int) fails Trap {
+  @words[place] = @pop()
+  @counted.variable_writes += 1
+}
 
 // Calls
 
@@ -172,6 +204,7 @@ inline fn Processor.enter(edit self, procedure: Int, enclosing: u32) -> Int fail
   if end > @limits.words { fail :out_of_words }
 
   @words.grow_by(header.words, :unset)
+  @counted.variable_writes += end - start
   @stack.enter(enclosing, Call {
     start: u32(start),
     end: u32(end),
@@ -188,6 +221,7 @@ inline fn Processor.leave(edit self) -> Int fails Trap {
 
   answer = @pop()
   call = @stack.frames[running].call
+  @counted.mark_reads += 1
   @stack.unwind_to(u32(running - 1))
   @words.truncate(call.start)
   @words.push(answer)

@@ -4,8 +4,9 @@
 pub module
 
 import ./instructions
-import ./processor { Processor }
+import ./processor { Processor, Word }
 
+pub type Cycles = processor.Cycles
 pub type Defect = instructions.Defect
 pub type InvalidCode = instructions.InvalidCode
 pub type Limits = processor.Limits
@@ -23,6 +24,13 @@ CannotStart is Shown {
     }
   }
 }
+
+// What a variable holds.
+pub type Value = unset | integer(Int)
+
+// A copy of one frame. The main program's serial is 0, and the others count up in the order that
+// the frames were entered. `enclosing` is a serial, and `procedure` is the address of a `begin`.
+pub data Frame { serial: Int, level: Int, enclosing: Int?, procedure: Int, variables: List<Value> }
 
 pub type Machine { processor: Processor, addresses: List<u32> }
 
@@ -51,3 +59,36 @@ pub fn Machine.address(self) -> Int { @addresses[@processor.position] }
 
 // The integers that the program has output so far.
 pub fn Machine.results(self) -> [Int] { @processor.results }
+
+pub fn Machine.cycles(self) -> Cycles { @processor.cycles() }
+
+// Every frame that hasn't ended, from the main program's to the running one. Each called the next.
+pub fn Machine.call_chain(self) -> List<Frame> {
+  List.filled_by(@processor.stack.frames.size, position => @frame_at(position))
+}
+
+// The frames that the scope registers point to, from level 0 to the running one. Each encloses the
+// next.
+pub fn Machine.scope_chain(self) -> List<Frame> {
+  stack = @processor.stack
+  stack.registers[..=stack.level].map(register => @frame_at(register.frame))
+}
+
+fn Machine.frame_at(self, position: Int) -> Frame {
+  frames = @processor.stack.frames
+  frame = frames[position]
+  Frame {
+    serial: frame.serial,
+    level: frame.level,
+    enclosing: if position == 0 { none } else { frames[frame.enclosing].serial },
+    procedure: @addresses[frame.call.procedure],
+    variables: @processor.words[frame.call.start..frame.call.end].map(word => @value_of(word)),
+  }
+}
+
+fn Machine.value_of(self, word: Word) -> Value {
+  match word {
+    :unset => :unset
+    :integer(number) => :integer(number)
+  }
+}

@@ -1,4 +1,4 @@
-import scopemachine { Limits, Machine, Trap }
+import scopemachine { Frame, Limits, Machine, Trap }
 import ../assembler { assemble }
 
 // So that a short program fits on one line, a | stands for a line break.
@@ -22,3 +22,5 @@ pub fn trap_of(source: Str, limits: Limits = Limits {}) -> Trap? {
   var machine = loaded(source, [], limits)
   if machine.run(1_000_000) is :trapped(trap) { trap } else { none }
 }
+
+pub fn serials(chain: [Frame]) -> List<Int> { chain.map(frame => frame.serial) }

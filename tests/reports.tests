@@ -1,0 +1,52 @@
+import scopemachine { Cycles, Frame }
+import ./helpers { finished, loaded, serials }
+
+test "the call chain has every frame, and the scope chain only the visible ones" {
+  machine = finished("""
+    begin 0 0 0 | push 7 | call outer
+    outer: begin 1 1 1 | call first
+    first: begin 2 0 0 | call second
+    second: begin 2 0 0 | halt
+    """)
+
+  expect machine.call_chain() == [
+    Frame { serial: 0, level: 0, enclosing: none, procedure: 0, variables: [] },
+    Frame { serial: 1, level: 1, enclosing: 0, procedure: 19, variables: [:integer(7), :unset] },
+    Frame { serial: 2, level: 2, enclosing: 1, procedure: 29, variables: [] },
+    Frame { serial: 3, level: 2, enclosing: 1, procedure: 39, variables: [] },
+  ]
+
+  expect serials(machine.scope_chain()) == [0, 1, 3]
+}
+
+test "a call writes its mark and variables, and a return reads the marks that it needs" {
+  machine = finished("""
+    begin 0 0 0 | call outer | halt
+    outer: begin 1 0 0 | push 7 | call sibling | leave
+    sibling: begin 1 1 2 | load 1 0 | leave
+    """)
+
+  expect machine.cycles() == Cycles {
+    instructions: 7,
+    register_loads: 3,
+    variable_reads: 1,
+    variable_writes: 3,
+    mark_reads: 3,
+    mark_writes: 2,
+  }
+
+  expect machine.cycles().memory() == 9
+}
+
+test "reading a variable takes one cycle, from any depth of nesting" {
+  depth = each(0..32)
+  var source = "begin 0 1 0"
+  for level in 1..=depth { source.add("| call p{level} | p{level}: begin {level} 0 0") }
+
+  var machine = loaded("{source} | load 0 0 | output | halt", [42])
+  _ = machine.run(depth)
+  before = machine.cycles().memory()
+  expect machine.scope_chain().size == depth + 1
+  expect machine.run(3) == :halted and machine.results() == [42]
+  expect machine.cycles().memory() == before + 1
+}
