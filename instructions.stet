@@ -33,6 +33,8 @@ pub table Opcode | byte: u8 | fields: [Field] {
   begin          | 0x40     | [:level, :count, :words]
   call           | 0x41     | [:target]
   leave          | 0x42     | []
+  procedure      | 0x43     | [:target]
+  apply          | 0x44     | [:count]
 }
 
 // The fields that its opcode doesn't have are 0. No opcode has both a number and a target, so they
@@ -131,7 +133,7 @@ fn find_target(source: Instruction, all: [Instruction], addresses: [u32]) -> Int
   if position == all.size or addresses[position] != source.operand { fail :not_an_instruction }
 
   target = all[position]
-  if source.opcode is :call and (target.opcode is not :begin or target.level == 0) {
+  if source.opcode is :call | :procedure and (target.opcode is not :begin or target.level == 0) {
     fail :not_a_procedure
   }
 

@@ -49,6 +49,7 @@ test defect_after_main {
   [0x20, 10, 0, 0, 0] => :not_an_instruction
   [0x41, 0, 0, 0, 0]  => :not_a_procedure
   [0x41, 5, 0, 0, 0]  => :not_a_procedure
+  [0x43, 5, 0, 0, 0]  => :not_a_procedure
 }
 
 test "an instruction that's cut short anywhere is refused" {

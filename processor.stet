@@ -3,23 +3,29 @@
 // All frames keep their words on one stack. A frame's variables come first, starting with its
 // parameters, and the operands that it's working on lie above them.
 
-import ./frames { Call, FrameStack }
+import ./frames { Call, FrameId, FrameStack, Level }
 import ./instructions { Instruction }
 
-pub type Word = unset | integer(Int)
+// Ties an instruction to the frame that it belongs with. A word can outlive that frame, so a link
+// is only used by way of `follow`.
+pub data Link { frame: FrameId, target: u32 }
 
-pub table Trap     | message: Str {
-  overflow         | "the result doesn't fit in 64 bits"
-  division_by_zero | "division by zero"
-  wrong_kind       | "this kind of word can't be used here"
-  missing_operand  | "the frame has too few operands"
-  no_such_level    | "that level isn't visible from here"
-  no_such_variable | "the frame has no variable at that offset"
-  unset_variable   | "nothing has been stored in the variable"
-  no_caller        | "the main program has no caller to return to"
-  ran_past_end     | "the procedure ran past its last instruction"
-  out_of_words     | "the stack has reached Limits.words"
-  out_of_frames    | "the stack has reached Limits.frames"
+pub type Word = unset | integer(Int) | procedure(Link)
+
+pub table Trap         | message: Str {
+  overflow             | "the result doesn't fit in 64 bits"
+  division_by_zero     | "division by zero"
+  wrong_kind           | "this kind of word can't be used here"
+  missing_operand      | "the frame has too few operands"
+  no_such_level        | "that level isn't visible from here"
+  no_such_variable     | "the frame has no variable at that offset"
+  unset_variable       | "nothing has been stored in the variable"
+  frame_ended          | "the frame that this word belongs to has ended"
+  wrong_argument_count | "the procedure has a different number of parameters"
+  no_caller            | "the main program has no caller to return to"
+  ran_past_end         | "the procedure ran past its last instruction"
+  out_of_words         | "the stack has reached Limits.words"
+  out_of_frames        | "the stack has reached Limits.frames"
 }
 
 pub type Status = ready | halted | trapped(Trap)
@@ -119,6 +125,8 @@ inline fn Processor.execute(edit self, instruction: Instruction) -> Int fails Tr
     :begin => fail :ran_past_end
     :call => return @call(instruction.operand)
     :leave => return @leave()
+    :procedure => @push(:procedure(@close_over(instruction.operand)))
+    :apply => return @apply(instruction.count)
   }
 
   @position + 1
@@ -185,12 +193,38 @@ inline fn Processor.store(edit self, place: Int) fails Trap {
   @counted.variable_writes += 1
 }
 
+// Links
+
+inline fn Processor.link(self, level: Level, target: Int) -> Link fails Trap {
+  if level > @stack.level { fail :no_such_level }
+  Link { frame: @stack.visible(level), target: u32(target) }
+}
+
+// Ties a procedure to the frame that would enclose it if it were called here.
+inline fn Processor.close_over(self, procedure: Int) -> Link fails Trap {
+  @link(@instructions[procedure].level - 1, procedure)
+}
+
+// Returns the position of a link's frame.
+inline fn Processor.follow(edit self, link: Link) -> u32 fails Trap {
+  @counted.mark_reads += 1
+  if not @stack.is_live(link.frame) { fail :frame_ended }
+  link.frame.position
+}
+
 // Calls
 
 inline fn Processor.call(edit self, procedure: Int) -> Int fails Trap {
   level = @instructions[procedure].level - 1
   if level > @stack.level { fail :no_such_level }
   @enter(procedure, @stack.registers[level].frame)
+}
+
+inline fn Processor.apply(edit self, argument_count: u8) -> Int fails Trap {
+  :procedure(link) = @pop() else fail :wrong_kind
+  enclosing = @follow(link)
+  if @instructions[link.target].count != argument_count { fail :wrong_argument_count }
+  @enter(link.target, enclosing)
 }
 
 // The arguments stay where the caller pushed them, and become the new frame's first variables.

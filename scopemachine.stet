@@ -4,7 +4,7 @@
 pub module
 
 import ./instructions
-import ./processor { Processor, Word }
+import ./processor { Link, Processor, Word }
 
 pub type Cycles = processor.Cycles
 pub type Defect = instructions.Defect
@@ -25,8 +25,11 @@ CannotStart is Shown {
   }
 }
 
+// An address in the code, and the serial of the frame that it belongs with, which may have ended.
+pub data Destination { address: Int, frame: Int }
+
 // What a variable holds.
-pub type Value = unset | integer(Int)
+pub type Value = unset | integer(Int) | procedure(Destination)
 
 // A copy of one frame. The main program's serial is 0, and the others count up in the order that
 // the frames were entered. `enclosing` is a serial, and `procedure` is the address of a `begin`.
@@ -90,5 +93,10 @@ fn Machine.value_of(self, word: Word) -> Value {
   match word {
     :unset => :unset
     :integer(number) => :integer(number)
+    :procedure(link) => :procedure(@destination_of(link))
   }
+}
+
+fn Machine.destination_of(self, link: Link) -> Destination {
+  Destination { address: @addresses[link.target], frame: link.frame.serial }
 }
