@@ -28,6 +28,8 @@ pub table Opcode | byte: u8 | fields: [Field] {
   less           | 0x16     | []
   jump           | 0x20     | [:target]
   jump_if_zero   | 0x21     | [:target]
+  label          | 0x22     | [:level, :target]
+  go_to          | 0x23     | []
   load           | 0x30     | [:level, :words]
   store          | 0x31     | [:level, :words]
   begin          | 0x40     | [:level, :count, :words]

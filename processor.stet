@@ -10,7 +10,7 @@ import ./instructions { Instruction }
 // is only used by way of `follow`.
 pub data Link { frame: FrameId, target: u32 }
 
-pub type Word = unset | integer(Int) | procedure(Link)
+pub type Word = unset | integer(Int) | procedure(Link) | label(Link)
 
 pub table Trap         | message: Str {
   overflow             | "the result doesn't fit in 64 bits"
@@ -120,6 +120,8 @@ inline fn Processor.execute(edit self, instruction: Instruction) -> Int fails Tr
     :less => @combine((a, b) => Int(a < b))
     :jump => return instruction.operand
     :jump_if_zero => if @pop_integer() == 0 { return instruction.operand }
+    :label => @push(:label(@link(instruction.level, instruction.operand)))
+    :go_to => return @go_to()
     :load => @load(@locate(instruction))
     :store => @store(@locate(instruction))
     :begin => fail :ran_past_end
@@ -212,7 +214,7 @@ inline fn Processor.follow(edit self, link: Link) -> u32 fails Trap {
   link.frame.position
 }
 
-// Calls
+// Calls, returns and outward jumps
 
 inline fn Processor.call(edit self, procedure: Int) -> Int fails Trap {
   level = @instructions[procedure].level - 1
@@ -260,4 +262,12 @@ inline fn Processor.leave(edit self) -> Int fails Trap {
   @words.truncate(call.start)
   @words.push(answer)
   Int(call.called_from) + 1
+}
+
+// The label's frame loses its operands too, since the expression that they were for is abandoned.
+inline fn Processor.go_to(edit self) -> Int fails Trap {
+  :label(link) = @pop() else fail :wrong_kind
+  @stack.unwind_to(@follow(link))
+  @words.truncate(@stack.registers[@stack.level].end)
+  link.target
 }

@@ -29,7 +29,7 @@ CannotStart is Shown {
 pub data Destination { address: Int, frame: Int }
 
 // What a variable holds.
-pub type Value = unset | integer(Int) | procedure(Destination)
+pub type Value = unset | integer(Int) | procedure(Destination) | label(Destination)
 
 // A copy of one frame. The main program's serial is 0, and the others count up in the order that
 // the frames were entered. `enclosing` is a serial, and `procedure` is the address of a `begin`.
@@ -94,6 +94,7 @@ fn Machine.value_of(self, word: Word) -> Value {
     :unset => :unset
     :integer(number) => :integer(number)
     :procedure(link) => :procedure(@destination_of(link))
+    :label(link) => :label(@destination_of(link))
   }
 }
 
