@@ -32,6 +32,10 @@ pub table Opcode | byte: u8 | fields: [Field] {
   go_to          | 0x23     | []
   load           | 0x30     | [:level, :words]
   store          | 0x31     | [:level, :words]
+  reference      | 0x32     | [:level, :words]
+  index          | 0x33     | []
+  read           | 0x34     | []
+  write          | 0x35     | []
   begin          | 0x40     | [:level, :count, :words]
   call           | 0x41     | [:target]
   leave          | 0x42     | []

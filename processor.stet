@@ -6,11 +6,15 @@
 import ./frames { Call, FrameId, FrameStack, Level }
 import ./instructions { Instruction }
 
-// Ties an instruction to the frame that it belongs with. A word can outlive that frame, so a link
-// is only used by way of `follow`.
+// Ties an instruction's position, or a variable's offset, to the frame that it belongs with. A word
+// can outlive that frame, so a link is only used by way of `follow`.
 pub data Link { frame: FrameId, target: u32 }
 
-pub type Word = unset | integer(Int) | procedure(Link) | label(Link)
+pub type Word = unset | integer(Int) | procedure(Link) | label(Link) | reference(Link)
+
+// An indirect word stands for something else. It can be an argument but can't be stored, and no
+// reference leads to one, so the processor never has a chain of them to follow.
+fn Word.is_indirect(self) -> Bool { self is :reference(_) }
 
 pub table Trap         | message: Str {
   overflow             | "the result doesn't fit in 64 bits"
@@ -20,6 +24,7 @@ pub table Trap         | message: Str {
   no_such_level        | "that level isn't visible from here"
   no_such_variable     | "the frame has no variable at that offset"
   unset_variable       | "nothing has been stored in the variable"
+  not_a_variable       | "only a variable can be assigned to"
   frame_ended          | "the frame that this word belongs to has ended"
   wrong_argument_count | "the procedure has a different number of parameters"
   no_caller            | "the main program has no caller to return to"
@@ -124,6 +129,13 @@ inline fn Processor.execute(edit self, instruction: Instruction) -> Int fails Tr
     :go_to => return @go_to()
     :load => @load(@locate(instruction))
     :store => @store(@locate(instruction))
+    :reference => {
+      place = @locate(instruction)
+      @refer(place, @link(instruction.level, instruction.words))
+    }
+    :index => @index()
+    :read => @read(@pop())
+    :write => @write(@pop())
     :begin => fail :ran_past_end
     :call => return @call(instruction.operand)
     :leave => return @leave()
@@ -183,16 +195,50 @@ inline fn Processor.locate(self, instruction: Instruction) -> Int fails Trap {
   place
 }
 
-inline fn Processor.load(edit self, place: Int) fails Trap {
-  word = @words[place]
-  @counted.variable_reads += 1
-  if word is :unset { fail :unset_variable }
-  @push(word)
-}
+inline fn Processor.load(edit self, place: Int) fails Trap { @read(@fetch(place)) }
 
 inline fn Processor.store(edit self, place: Int) fails Trap {
-  @words[place] = @pop()
+  if @words[place].is_indirect() { @write(@fetch(place)) } else { @assign(place) }
+}
+
+// Pushes the value that a word stands for.
+inline fn Processor.read(edit self, word: Word) fails Trap {
+  value = if word is :reference(link) { @fetch(@place_of(link)) } else { word }
+  if value is :unset { fail :unset_variable }
+  @push(value)
+}
+
+// Pops a value into the variable that a word stands for.
+inline fn Processor.write(edit self, word: Word) fails Trap {
+  :reference(link) = word else fail :not_a_variable
+  @assign(@place_of(link))
+}
+
+inline fn Processor.fetch(edit self, place: Int) -> Word {
+  @counted.variable_reads += 1
+  @words[place]
+}
+
+inline fn Processor.assign(edit self, place: Int) fails Trap {
+  value = @pop()
+  if value.is_indirect() { fail :wrong_kind }
+  @words[place] = value
   @counted.variable_writes += 1
+}
+
+// Pushes a word that stands for a variable. A parameter that's indirect is passed on as it is.
+inline fn Processor.refer(edit self, place: Int, variable: Link) fails Trap {
+  word = @fetch(place)
+  @push(if word.is_indirect() { word } else { :reference(variable) })
+}
+
+inline fn Processor.index(edit self) fails Trap {
+  distance = @pop_integer()
+  :reference(link) = @pop() else fail :wrong_kind
+  call = @stack.frames[@follow(link)].call
+  place = Int(call.start) + link.target
+  if not call.start - place <= distance < call.end - place { fail :no_such_variable }
+  @refer(place + distance, Link { ..link, target: u32(link.target + distance) })
 }
 
 // Links
@@ -212,6 +258,11 @@ inline fn Processor.follow(edit self, link: Link) -> u32 fails Trap {
   @counted.mark_reads += 1
   if not @stack.is_live(link.frame) { fail :frame_ended }
   link.frame.position
+}
+
+inline fn Processor.place_of(edit self, reference: Link) -> Int fails Trap {
+  position = @follow(reference)
+  Int(@stack.frames[position].call.start) + reference.target
 }
 
 // Calls, returns and outward jumps

@@ -28,8 +28,16 @@ CannotStart is Shown {
 // An address in the code, and the serial of the frame that it belongs with, which may have ended.
 pub data Destination { address: Int, frame: Int }
 
+// A frame's serial, and an offset in it.
+pub data Variable { frame: Int, offset: Int }
+
 // What a variable holds.
-pub type Value = unset | integer(Int) | procedure(Destination) | label(Destination)
+pub type Value =
+  | unset
+  | integer(Int)
+  | procedure(Destination)
+  | label(Destination)
+  | reference(Variable)
 
 // A copy of one frame. The main program's serial is 0, and the others count up in the order that
 // the frames were entered. `enclosing` is a serial, and `procedure` is the address of a `begin`.
@@ -95,6 +103,7 @@ fn Machine.value_of(self, word: Word) -> Value {
     :integer(number) => :integer(number)
     :procedure(link) => :procedure(@destination_of(link))
     :label(link) => :label(@destination_of(link))
+    :reference(link) => :reference(Variable { frame: link.frame.serial, offset: link.target })
   }
 }
 
