@@ -7,9 +7,13 @@ pub const register_count = 32
 // How deeply a procedure is nested. The main program is at level 0.
 pub type Level = u8 where it < register_count
 
+// Whether the program asked for a call, or the processor made it to read or write a parameter.
+pub type Purpose = call | read | write
+
 // What the processor remembers about a call, apart from its place among the other frames. The
-// frame's variables are the words in start..end. The other two are positions of instructions.
-pub data Call { start: u32, end: u32, procedure: u32, called_from: u32 }
+// frame's variables are the words in start..end. The procedure and the place that it was called
+// from are positions of instructions.
+pub data Call { start: u32, end: u32, procedure: u32, called_from: u32, purpose: Purpose = :call }
 
 // A frame's mark. Its caller is the frame below it, and `enclosing` is the position of the frame
 // whose variables it sees at the next level out. No two frames ever have the same serial.

@@ -41,6 +41,7 @@ pub table Opcode | byte: u8 | fields: [Field] {
   leave          | 0x42     | []
   procedure      | 0x43     | [:target]
   apply          | 0x44     | [:count]
+  routine        | 0x45     | [:target]
 }
 
 // The fields that its opcode doesn't have are 0. No opcode has both a number and a target, so they
@@ -57,14 +58,15 @@ pub data Instruction {
 // the bytes. There's an extra `begin` at the end, so that no procedure can run off the list.
 pub data Program { instructions: List<Instruction>, addresses: List<u32> }
 
-pub table Defect     | message: Str {
-  too_long           | "an address wouldn't fit in 32 bits"
-  unknown_opcode     | "no instruction has this opcode"
-  truncated          | "the code ends in the middle of an instruction"
-  level_too_deep     | "there's no scope register for this level"
-  no_main_program    | "the code has to start with a `begin` at level 0"
-  not_an_instruction | "the target isn't the start of an instruction"
-  not_a_procedure    | "the target isn't a `begin` at level 1 or deeper"
+pub table Defect         | message: Str {
+  too_long               | "an address wouldn't fit in 32 bits"
+  unknown_opcode         | "no instruction has this opcode"
+  truncated              | "the code ends in the middle of an instruction"
+  level_too_deep         | "there's no scope register for this level"
+  no_main_program        | "the code has to start with a `begin` at level 0"
+  not_an_instruction     | "the target isn't the start of an instruction"
+  not_a_procedure        | "the target isn't a `begin` at level 1 or deeper"
+  routine_has_parameters | "a routine can't have parameters, since a read gives it no arguments"
 }
 
 // The address is that of the instruction at fault.
@@ -139,9 +141,12 @@ fn find_target(source: Instruction, all: [Instruction], addresses: [u32]) -> Int
   if position == all.size or addresses[position] != source.operand { fail :not_an_instruction }
 
   target = all[position]
-  if source.opcode is :call | :procedure and (target.opcode is not :begin or target.level == 0) {
+  if source.opcode is :call | :procedure | :routine
+      and (target.opcode is not :begin or target.level == 0) {
     fail :not_a_procedure
   }
+
+  if source.opcode is :routine and target.count > 0 { fail :routine_has_parameters }
 
   position
 }

@@ -58,3 +58,9 @@ test "an instruction that's cut short anywhere is refused" {
     expect defect_after_main(concat([[opcode.byte], List.filled(size, u8(0))])) == :truncated
   }
 }
+
+test "a routine has to be a procedure without parameters" {
+  expect defect_after_main([0x45, 10, 0, 0, 0, 0x40, 1, 0, 0, 0]) is none
+  expect defect_after_main([0x45, 10, 0, 0, 0, 0x40, 1, 1, 0, 0]) == :routine_has_parameters
+  expect defect_after_main([0x45, 5, 0, 0, 0]) == :not_a_procedure
+}

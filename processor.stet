@@ -3,18 +3,24 @@
 // All frames keep their words on one stack. A frame's variables come first, starting with its
 // parameters, and the operands that it's working on lie above them.
 
-import ./frames { Call, FrameId, FrameStack, Level }
+import ./frames { Call, FrameId, FrameStack, Level, Purpose }
 import ./instructions { Instruction }
 
 // Ties an instruction's position, or a variable's offset, to the frame that it belongs with. A word
 // can outlive that frame, so a link is only used by way of `follow`.
 pub data Link { frame: FrameId, target: u32 }
 
-pub type Word = unset | integer(Int) | procedure(Link) | label(Link) | reference(Link)
+pub type Word =
+  | unset
+  | integer(Int)
+  | procedure(Link)
+  | label(Link)
+  | reference(Link)
+  | routine(Link)
 
 // An indirect word stands for something else. It can be an argument but can't be stored, and no
 // reference leads to one, so the processor never has a chain of them to follow.
-fn Word.is_indirect(self) -> Bool { self is :reference(_) }
+fn Word.is_indirect(self) -> Bool { self is :reference(_) | :routine(_) }
 
 pub table Trap         | message: Str {
   overflow             | "the result doesn't fit in 64 bits"
@@ -101,7 +107,8 @@ pub fn Processor.run(edit self, max_instructions: Int) {
   }
 }
 
-// Returns the position of the instruction to run next.
+// Returns the position of the instruction to run next, as do the helpers below that may call,
+// return or jump.
 inline fn Processor.execute(edit self, instruction: Instruction) -> Int fails Trap {
   match instruction.opcode {
     :halt => {
@@ -127,20 +134,21 @@ inline fn Processor.execute(edit self, instruction: Instruction) -> Int fails Tr
     :jump_if_zero => if @pop_integer() == 0 { return instruction.operand }
     :label => @push(:label(@link(instruction.level, instruction.operand)))
     :go_to => return @go_to()
-    :load => @load(@locate(instruction))
-    :store => @store(@locate(instruction))
+    :load => return @read(@fetch(@locate(instruction)))
+    :store => return @store(@locate(instruction))
     :reference => {
       place = @locate(instruction)
       @refer(place, @link(instruction.level, instruction.words))
     }
     :index => @index()
-    :read => @read(@pop())
-    :write => @write(@pop())
+    :read => return @read(@pop())
+    :write => return @write(@pop())
     :begin => fail :ran_past_end
     :call => return @call(instruction.operand)
     :leave => return @leave()
     :procedure => @push(:procedure(@close_over(instruction.operand)))
     :apply => return @apply(instruction.count)
+    :routine => @push(:routine(@close_over(instruction.operand)))
   }
 
   @position + 1
@@ -195,23 +203,28 @@ inline fn Processor.locate(self, instruction: Instruction) -> Int fails Trap {
   place
 }
 
-inline fn Processor.load(edit self, place: Int) fails Trap { @read(@fetch(place)) }
-
-inline fn Processor.store(edit self, place: Int) fails Trap {
-  if @words[place].is_indirect() { @write(@fetch(place)) } else { @assign(place) }
+inline fn Processor.store(edit self, place: Int) -> Int fails Trap {
+  if @words[place].is_indirect() { return @write(@fetch(place)) }
+  @assign(place)
+  @position + 1
 }
 
-// Pushes the value that a word stands for.
-inline fn Processor.read(edit self, word: Word) fails Trap {
+// Pushes the value that a word stands for. If it's a routine, `leave` brings its answer back here.
+inline fn Processor.read(edit self, word: Word) -> Int fails Trap {
+  if word is :routine(link) { return @enter(link.target, @follow(link), :read) }
   value = if word is :reference(link) { @fetch(@place_of(link)) } else { word }
   if value is :unset { fail :unset_variable }
   @push(value)
+  @position + 1
 }
 
-// Pops a value into the variable that a word stands for.
-inline fn Processor.write(edit self, word: Word) fails Trap {
+// Pops a value into the variable that a word stands for. While a routine finds that variable, the
+// value waits among the operands.
+inline fn Processor.write(edit self, word: Word) -> Int fails Trap {
+  if word is :routine(link) { return @enter(link.target, @follow(link), :write) }
   :reference(link) = word else fail :not_a_variable
   @assign(@place_of(link))
+  @position + 1
 }
 
 inline fn Processor.fetch(edit self, place: Int) -> Word {
@@ -270,18 +283,19 @@ inline fn Processor.place_of(edit self, reference: Link) -> Int fails Trap {
 inline fn Processor.call(edit self, procedure: Int) -> Int fails Trap {
   level = @instructions[procedure].level - 1
   if level > @stack.level { fail :no_such_level }
-  @enter(procedure, @stack.registers[level].frame)
+  @enter(procedure, @stack.registers[level].frame, :call)
 }
 
 inline fn Processor.apply(edit self, argument_count: u8) -> Int fails Trap {
   :procedure(link) = @pop() else fail :wrong_kind
   enclosing = @follow(link)
   if @instructions[link.target].count != argument_count { fail :wrong_argument_count }
-  @enter(link.target, enclosing)
+  @enter(link.target, enclosing, :call)
 }
 
 // The arguments stay where the caller pushed them, and become the new frame's first variables.
-inline fn Processor.enter(edit self, procedure: Int, enclosing: u32) -> Int fails Trap {
+inline fn Processor.enter(edit self, procedure: Int, enclosing: u32, purpose: Purpose) -> Int
+    fails Trap {
   header = @instructions[procedure]
   if @operand_count() < header.count { fail :missing_operand }
   if @stack.frames.size >= @limits.frames { fail :out_of_frames }
@@ -297,6 +311,7 @@ inline fn Processor.enter(edit self, procedure: Int, enclosing: u32) -> Int fail
     end: u32(end),
     procedure: u32(procedure),
     called_from: u32(@position),
+    purpose,
   })
 
   procedure + 1
@@ -311,8 +326,17 @@ inline fn Processor.leave(edit self) -> Int fails Trap {
   @counted.mark_reads += 1
   @stack.unwind_to(u32(running - 1))
   @words.truncate(call.start)
-  @words.push(answer)
-  Int(call.called_from) + 1
+
+  // A trap from here on belongs to the instruction that was waiting for the answer.
+  @position = call.called_from
+  match call.purpose {
+    :call => {
+      @words.push(answer)
+      @position + 1
+    }
+    :read => @read(answer)
+    :write => @write(answer)
+  }
 }
 
 // The label's frame loses its operands too, since the expression that they were for is abandoned.

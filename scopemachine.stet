@@ -38,6 +38,7 @@ pub type Value =
   | procedure(Destination)
   | label(Destination)
   | reference(Variable)
+  | routine(Destination)
 
 // A copy of one frame. The main program's serial is 0, and the others count up in the order that
 // the frames were entered. `enclosing` is a serial, and `procedure` is the address of a `begin`.
@@ -104,6 +105,7 @@ fn Machine.value_of(self, word: Word) -> Value {
     :procedure(link) => :procedure(@destination_of(link))
     :label(link) => :label(@destination_of(link))
     :reference(link) => :reference(Variable { frame: link.frame.serial, offset: link.target })
+    :routine(link) => :routine(@destination_of(link))
   }
 }
 
