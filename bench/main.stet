@@ -1,0 +1,47 @@
+// Times the machine on loops, calls, routines and deep stacks.
+import scopemachine { Limits, Machine }
+import scopemachine/assembler { assemble }
+
+const jensen: Str = embed "../demo/jensen.asm"
+const man_or_boy: Str = embed "../demo/man_or_boy.asm"
+
+// A | stands for a line break.
+const fibonacci = """
+  begin 0 1 0 | load 0 0 | call fibonacci | output | halt
+  fibonacci: begin 1 1 0
+    load 1 0 | push 2 | less | jump_if_zero recurse | load 1 0 | leave
+    recurse: load 1 0 | push 1 | subtract | call fibonacci
+    load 1 0 | push 2 | subtract | call fibonacci | add | leave
+  """
+
+// Sums the numbers up to its argument in the main program's variables, from `depth` levels in.
+fn nested_loop(depth: Int) -> Text {
+  var source = "begin 0 1 1 | push 0 | store 0 1"
+  for level in 1..=depth { source += "| call p{level} | p{level}: begin {level} 0 0" }
+  source + """
+
+    again: load 0 1 | load 0 0 | add | store 0 1
+    load 0 0 | push 1 | subtract | duplicate | store 0 0 | jump_if_zero done | jump again
+    done: load 0 1 | output | halt
+    """
+}
+
+fn main() {
+  time("a loop at level 1", assemble(nested_loop(1).replace("|", "\n")), 30_000_000)
+  time("the same at level 31", assemble(nested_loop(31).replace("|", "\n")), 30_000_000)
+  time("Fibonacci", assemble(fibonacci.replace("|", "\n")), 35)
+  time("Jensen's device", assemble(jensen), 3_000_000)
+  time("man or boy", assemble(man_or_boy), 22)
+}
+
+fn time(title: Str, code: [u8], argument: Int) {
+  var machine = Machine.new(code, [argument], Limits { words: 1 << 26, frames: 1 << 24 })
+  start = Clock.monotonic()
+  status = machine.run(10_000_000_000)
+  elapsed = Clock.monotonic() - start
+  rate = F64(machine.cycles().instructions) / elapsed.float_seconds() / 1e6
+  Console.print(
+    "{title.pad_end(22)}{rate.to_fixed(0).pad_start(5)} million instructions a second, "
+      + "{elapsed.ms()} ms, {status} with {machine.results()}"
+  )
+}
