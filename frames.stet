@@ -66,7 +66,7 @@ pub fn FrameStack.is_live(self, id: FrameId) -> Bool {
 }
 
 // Starts a frame that's nested directly inside the one at `enclosing`, which needn't be visible.
-pub fn FrameStack.enter(edit self, enclosing: u32, call: Call) {
+pub inline fn FrameStack.enter(edit self, enclosing: u32, call: Call) {
   require enclosing < @frames.size < 1 << 32
   require @frames[enclosing].level + 1 < register_count
 
@@ -84,7 +84,7 @@ pub fn FrameStack.enter(edit self, enclosing: u32, call: Call) {
 }
 
 // Ends every frame above the one at `position`. A return ends one, and an outward jump any number.
-pub fn FrameStack.unwind_to(edit self, position: u32) {
+pub inline fn FrameStack.unwind_to(edit self, position: u32) {
   require position < @frames.size
   claim @frames == (old @frames)[..position + 1] and @calls == old @calls
   claim loaded_only_what_differs(old self, self)

@@ -39,6 +39,8 @@ pub table Trap         | message: Str {
   out_of_frames        | "the stack has reached Limits.frames"
 }
 
+data Halt {}
+
 pub type Status = ready | halted | trapped(Trap)
 
 // The size of the machine's memory. The host's memory is only taken as the stack grows.
@@ -95,26 +97,33 @@ pub fn Processor.cycles(self) -> Cycles {
   }
 }
 
-pub fn Processor.run(edit self, max_instructions: Int) {
-  var left = max_instructions
-  while left > 0 and @status is :ready {
+pub fn Processor.run(edit self, max_instructions: Size) {
+  if @status is not :ready { return }
+
+  // These are locals so that they stay in the host's registers.
+  var left = max_instructions, next = @position
+  while left > 0 {
     left -= 1
-    @counted.instructions += 1
-    @position = @execute(@instructions[@position]) catch trap {
-      @status = :trapped(trap)
-      return
+    @position = next
+    next = @execute(@instructions[next]) catch stop {
+      @status = match stop {
+        Halt(_) => :halted
+        Trap(trap) => :trapped(trap)
+      }
+
+      break
     }
   }
+
+  if @status is :ready { @position = next }
+  @counted.instructions += max_instructions - left
 }
 
 // Returns the position of the instruction to run next, as do the helpers below that may call,
 // return or jump.
-inline fn Processor.execute(edit self, instruction: Instruction) -> Int fails Trap {
+inline fn Processor.execute(edit self, instruction: Instruction) -> Int fails Halt | Trap {
   match instruction.opcode {
-    :halt => {
-      @status = :halted
-      return @position
-    }
+    :halt => fail Halt {}
     :output => @results.push(@pop_integer())
     :push => @push(:integer(instruction.operand))
     :drop => _ = @pop()
@@ -134,7 +143,7 @@ inline fn Processor.execute(edit self, instruction: Instruction) -> Int fails Tr
     :jump_if_zero => if @pop_integer() == 0 { return instruction.operand }
     :label => @push(:label(@link(instruction.level, instruction.operand)))
     :go_to => return @go_to()
-    :load => return @read(@fetch(@locate(instruction)))
+    :load => return @load(@locate(instruction))
     :store => return @store(@locate(instruction))
     :reference => {
       place = @locate(instruction)
@@ -143,7 +152,7 @@ inline fn Processor.execute(edit self, instruction: Instruction) -> Int fails Tr
     :index => @index()
     :read => return @read(@pop())
     :write => return @write(@pop())
-    :begin => fail :ran_past_end
+    :begin => fail Trap.ran_past_end
     :call => return @call(instruction.operand)
     :leave => return @leave()
     :procedure => @push(:procedure(@close_over(instruction.operand)))
@@ -203,6 +212,13 @@ inline fn Processor.locate(self, instruction: Instruction) -> Int fails Trap {
   place
 }
 
+inline fn Processor.load(edit self, place: Int) -> Int fails Trap {
+  word = @fetch(place)
+  :integer(number) = word else return @read(word)
+  @push(:integer(number))
+  @position + 1
+}
+
 inline fn Processor.store(edit self, place: Int) -> Int fails Trap {
   if @words[place].is_indirect() { return @write(@fetch(place)) }
   @assign(place)
@@ -233,9 +249,17 @@ inline fn Processor.fetch(edit self, place: Int) -> Word {
 }
 
 inline fn Processor.assign(edit self, place: Int) fails Trap {
+  // An integer has its own arm, since the host stalls if it copies a whole word that was just
+  // written in parts.
   value = @pop()
-  if value.is_indirect() { fail :wrong_kind }
-  @words[place] = value
+  if value is :integer(number) {
+    @words[place] = :integer(number)
+  } else if value.is_indirect() {
+    fail :wrong_kind
+  } else {
+    @words[place] = value
+  }
+
   @counted.variable_writes += 1
 }
 
@@ -304,7 +328,7 @@ inline fn Processor.enter(edit self, procedure: Int, enclosing: u32, purpose: Pu
   end = @words.size + header.words
   if end > @limits.words { fail :out_of_words }
 
-  @words.grow_by(header.words, :unset)
+  if header.words > 0 { @words.grow_by(header.words, :unset) }
   @counted.variable_writes += end - start
   @stack.enter(enclosing, Call {
     start: u32(start),
