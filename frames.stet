@@ -37,6 +37,9 @@ pub type FrameStack {
   claim 1 <= @frames.size <= 1 << 32
   claim is_nested(@frames)
   claim every frame in @frames { frame.serial <= @calls }
+  claim every later in 0..@frames.size {
+    every earlier in 0..later { @frames[earlier].serial < @frames[later].serial }
+  }
 
   // The scope registers match the chain of frames that enclose the running one.
   claim holds_chain(@registers, @level, @frames, @frames.size - 1)
@@ -54,9 +57,9 @@ pub fn FrameStack.new(call: Call) -> FrameStack {
 // Identifies the frame that the running code sees at a level.
 pub fn FrameStack.visible(self, level: Level) -> FrameId {
   require level <= @level
-  claim @is_live(result) and result.position == enclosing_at(@frames, @frames.size - 1, level)
+  claim @is_live(result) and @frames[result.position] == @seen_at(level)
 
-  proof chain_is_walk(@registers, @level, @frames, @frames.size - 1, level)
+  proof @registers_agree(level)
   position = @registers[level].frame
   FrameId { position, serial: @frames[position].serial }
 }
@@ -179,8 +182,15 @@ pub spec fn describes(register: Register, level: Int, frames: [Frame]) -> Bool {
     and frame.call.end == register.end
 }
 
+pub spec fn FrameStack.running(self) -> Frame { @frames[@frames.size - 1] }
+
 // The frame that a machine without registers would find at `level`, by following the links.
-pub spec fn enclosing_at(frames: [Frame], from: Int, level: Int) -> Int {
+pub spec fn FrameStack.seen_at(self, level: Int) -> Frame {
+  @frames[enclosing_at(@frames, @frames.size - 1, level)]
+}
+
+spec fn enclosing_at(frames: [Frame], from: Int, level: Int) -> Int {
+  claim if 0 <= from < frames.size { 0 <= result < frames.size }
   decreases max(from, 0)
 
   frame = frames.get(from) else return from
@@ -193,6 +203,14 @@ pub spec fn loaded_only_what_differs(before: FrameStack, after: FrameStack) -> B
   loads = after.register_loads - before.register_loads
   0 <= loads <= after.level and every at in 0..=after.level {
     (at > after.level - loads) == (at > before.level or after.registers[at] != before.registers[at])
+  }
+}
+
+pub proof fn FrameStack.registers_agree(self, level: Level) {
+  claim if level <= @level { @frames[@registers[level].frame] == @seen_at(level) }
+
+  if level <= @level {
+    chain_is_walk(@registers, @level, @frames, @frames.size - 1, level)
   }
 }
 

@@ -98,6 +98,9 @@ pub fn Processor.cycles(self) -> Cycles {
 }
 
 pub fn Processor.run(edit self, max_instructions: Size) {
+  claim terminates
+  claim 0 <= @counted.instructions - old @counted.instructions <= max_instructions
+
   if @status is not :ready { return }
 
   // These are locals so that they stay in the host's registers.
@@ -205,6 +208,13 @@ fn remainder(dividend: Int, divisor: Int) -> Int fails Trap {
 // Returns where the variable that an instruction names is on the stack. It reads one register,
 // and no frame.
 inline fn Processor.locate(self, instruction: Instruction) -> Int fails Trap {
+  spec call = @stack.seen_at(instruction.level).call
+
+  claim succeeds
+    == (instruction.level <= @stack.level and call.start + instruction.words < call.end)
+  claim if succeeds { result == call.start + instruction.words }
+
+  proof @stack.registers_agree(instruction.level)
   if instruction.level > @stack.level { fail :no_such_level }
   register = @stack.registers[instruction.level]
   place = Int(register.start) + instruction.words
@@ -227,6 +237,9 @@ inline fn Processor.store(edit self, place: Int) -> Int fails Trap {
 
 // Pushes the value that a word stands for. If it's a routine, `leave` brings its answer back here.
 inline fn Processor.read(edit self, word: Word) -> Int fails Trap {
+  claim if word is :routine(link) and succeeds { @has_entered(link, old @stack, result) }
+  claim if word is :routine(link) and not (old @stack).is_live(link.frame) { fails :frame_ended }
+
   if word is :routine(link) { return @enter(link.target, @follow(link), :read) }
   value = if word is :reference(link) { @fetch(@place_of(link)) } else { word }
   if value is :unset { fail :unset_variable }
@@ -237,6 +250,9 @@ inline fn Processor.read(edit self, word: Word) -> Int fails Trap {
 // Pops a value into the variable that a word stands for. While a routine finds that variable, the
 // value waits among the operands.
 inline fn Processor.write(edit self, word: Word) -> Int fails Trap {
+  claim if word is :routine(link) and succeeds { @has_entered(link, old @stack, result) }
+  claim if word is :routine(link) and not (old @stack).is_live(link.frame) { fails :frame_ended }
+
   if word is :routine(link) { return @enter(link.target, @follow(link), :write) }
   :reference(link) = word else fail :not_a_variable
   @assign(@place_of(link))
@@ -287,6 +303,15 @@ inline fn Processor.link(self, level: Level, target: Int) -> Link fails Trap {
 
 // Ties a procedure to the frame that would enclose it if it were called here.
 inline fn Processor.close_over(self, procedure: Int) -> Link fails Trap {
+  spec level = @instructions[procedure].level - 1
+
+  claim succeeds == (level <= @stack.level)
+  claim if succeeds {
+    result.target == procedure
+      and @stack.is_live(result.frame)
+      and result.frame.serial == @stack.seen_at(level).serial
+  }
+
   @link(@instructions[procedure].level - 1, procedure)
 }
 
@@ -311,6 +336,14 @@ inline fn Processor.call(edit self, procedure: Int) -> Int fails Trap {
 }
 
 inline fn Processor.apply(edit self, argument_count: u8) -> Int fails Trap {
+  claim if succeeds {
+    (old @words).last() is some(:procedure(link)) and @has_entered(link, old @stack, result)
+  }
+
+  claim if (old self).operand_count() > 0 and (old @words).last() is some(:procedure(link)) {
+    (fails :frame_ended) == not (old @stack).is_live(link.frame)
+  }
+
   :procedure(link) = @pop() else fail :wrong_kind
   enclosing = @follow(link)
   if @instructions[link.target].count != argument_count { fail :wrong_argument_count }
@@ -365,8 +398,22 @@ inline fn Processor.leave(edit self) -> Int fails Trap {
 
 // The label's frame loses its operands too, since the expression that they were for is abandoned.
 inline fn Processor.go_to(edit self) -> Int fails Trap {
+  claim if succeeds {
+    (old @words).last() is some(:label(link))
+      and result == link.target
+      and @stack.running().serial == link.frame.serial
+  }
+
   :label(link) = @pop() else fail :wrong_kind
   @stack.unwind_to(@follow(link))
   @words.truncate(@stack.registers[@stack.level].end)
   link.target
+}
+
+// A new frame is about to run the link's procedure, and the next frame out is the link's own.
+spec fn Processor.has_entered(self, link: Link, before: FrameStack, next: Int) -> Bool {
+  @stack.frames.size == before.frames.size + 1
+    and next == link.target + 1
+    and @stack.frames.get(@stack.running().enclosing) is some(enclosing)
+    and enclosing.serial == link.frame.serial
 }
