@@ -79,6 +79,9 @@ InvalidCode is Shown {
 const opcode_of_byte = List.filled_by(256, byte => Opcode.all.first_where(it => it.byte == byte))
 
 pub fn decode(code: [u8]) -> Program fails InvalidCode {
+  claim never panics
+  claim terminates
+
   end = u32.of(code.size) else fail InvalidCode { address: 1 << 32, defect: :too_long }
   var instructions = List<Instruction>(), addresses = List<u32>(), address = 0
   while address < code.size {

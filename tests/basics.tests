@@ -103,3 +103,15 @@ test "a halt or a trap is final" {
   status = machine.run(9)
   expect machine.run(9) == status and machine.address() == 5 and machine.results().is_empty()
 }
+
+fn refusal(code: [u8]) -> Text {
+  _ = Machine.new(code, [], Limits { words: 9 }) catch e { return "{e}" }
+  "none"
+}
+
+test refusal {
+  [0x40, 0, 0, 0, 0, 0xff] => "invalid code at address 5: no instruction has this opcode"
+  [0x40, 0, 1, 0, 0]       => "the main program needs one argument for each of its parameters"
+  [0x40, 0, 0, 10, 0]      => "the main program's frame doesn't fit in Limits.words and Limits.frames"
+  [0x40, 0, 0, 9, 0]       => "none"
+}
