@@ -1,0 +1,55 @@
+// Runs programs that fill the default memory, and one with a million instructions.
+import scopemachine { Limits, Machine, Status }
+import scopemachine/assembler { assemble }
+
+const man_or_boy: Str = embed "../demo/man_or_boy.asm"
+const limits = Limits {}
+
+// A | stands for a line break.
+fn run_until(expected: Status, source: Str, arguments: [Int] = []) -> Machine {
+  var machine = Machine.new(assemble(source.replace("|", "\n")), arguments)
+  status = machine.run(1_000_000_000)
+  if status != expected { panic("expected {expected}, but got {status}") }
+  machine
+}
+
+fn check(what: Str, actual: Int, expected: Int) {
+  if actual != expected { panic("{what}: expected {expected}, but got {actual}") }
+}
+
+fn endless_recursion_traps() {
+  machine = run_until(:trapped(:out_of_frames), "begin 0 0 0 | call p | p: begin 1 0 0 | call p")
+  check("frames", machine.call_chain().size, limits.frames)
+}
+
+fn the_largest_frames_fill_memory() {
+  machine = run_until(:trapped(:out_of_words), "begin 0 0 0 | call p | p: begin 1 0 65535 | call p")
+  check("calls", machine.cycles().mark_writes, limits.words / 65535)
+}
+
+fn one_jump_leaves_the_deepest_stack() {
+  source = """
+    begin 0 1 0 | load 0 0 | call dive | out: halt
+    dive: begin 1 1 0
+      load 1 0 | jump_if_zero bottom | load 1 0 | push 1 | subtract | call dive
+      bottom: label 0 out | go_to
+    """
+
+  machine = run_until(:halted, source, [limits.frames - 2])
+  check("frames", machine.call_chain().size, 1)
+  check("marks read", machine.cycles().mark_reads, 1)
+}
+
+fn a_long_program_runs() {
+  var source = "begin 0 0 0 | push 0"
+  for index in 0..333_333 { source += "| jump at{index} | at{index}: push 1 | add" }
+  check("sum", run_until(:halted, "{source} | output | halt").results()[0], 333_333)
+}
+
+fn main() {
+  endless_recursion_traps()
+  the_largest_frames_fill_memory()
+  one_jump_leaves_the_deepest_stack()
+  a_long_program_runs()
+  check("man or boy", run_until(:halted, man_or_boy, [20]).results()[0], -175_416)
+}
