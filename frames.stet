@@ -65,6 +65,12 @@ pub fn FrameStack.visible(self, level: Level) -> FrameId {
 }
 
 pub fn FrameStack.is_live(self, id: FrameId) -> Bool {
+  // A frame that has ended never passes for live, and a live one never passes for ended.
+  claim if result { @frames.any(frame => frame.serial == id.serial) }
+  claim every position, frame in @frames {
+    if id.position == position and id.serial == frame.serial { result }
+  }
+
   id.position < @frames.size and @frames[id.position].serial == id.serial
 }
 
