@@ -21,3 +21,14 @@ SPEC.md leaves the machine to be invented. These are the choices that its owner 
 6. A call reloads only the scope registers that differ.
 7. No instruction bytes can crash or hang the program that runs them. They're refused, or they
    trap, or they use up the instructions that they were allowed.
+
+## Other rules
+- `index` is checked against the frame's variables, since the machine doesn't know where an array
+  ends. Its distance may be negative.
+- The machine doesn't know which procedure a piece of code belongs to. A compiler has to keep its
+  jumps inside their procedure, and call only procedures that are in scope.
+- `leave` in the main program traps. A program ends with `halt`, which leaves its frames to be read.
+- A trap doesn't undo the part of its instruction that was done, and that instruction is counted. A
+  trap on a routine's answer is reported at the read or write that called the routine.
+- Setting up the main program's frame costs no cycles.
+- A mark counts against `Limits.frames`, and not against `Limits.words`.

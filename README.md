@@ -1,3 +1,147 @@
 # scopemachine
+A Stet package that emulates an invented processor for nested procedures, in the spirit of the
+machines that were built for ALGOL 60. Code names a variable by nesting level and offset, and 32
+scope registers point to the visible frame at each level. Procedures and labels can be passed, and
+a parameter can be a routine that's evaluated on every read. You give it instruction bytes, and get
+back results, frame chains and memory cycles.
 
-A Stet package that emulates an invented processor for nested procedures. SPEC.md describes it.
+## Using it
+Add it to a project with `stet add DIR history/scopemachine`, where DIR is this folder.
+
+```stet
+import history/scopemachine { Machine }
+import history/scopemachine/assembler { assemble }
+
+const source = """
+  count = 0 0             ; A variable at level 0, offset 0.
+  parameter = 1 0
+
+         begin 0 1 0      ; The main program: level 0, one parameter, no other variables.
+         routine next     ; Pass `next` by name.
+         call twice
+         halt
+
+  next:  begin 1 0 0      ; count := count + 1
+         load count
+         push 1
+         add
+         duplicate
+         store count
+         leave
+
+  twice: begin 1 1 0      ; Each read of the parameter runs `next`.
+         load parameter
+         output
+         load parameter
+         output
+         push 0
+         leave
+  """
+
+fn main() {
+  var machine = Machine.new(assemble(source), [40])
+  status = machine.run(1000)
+  Console.print("{status} with {machine.results()} in {machine.cycles().memory()} memory cycles")
+}
+```
+That prints `halted with [41, 42] in 17 memory cycles`.
+
+| Call | What it does |
+|-|-|
+| `Machine.new(code, arguments, limits)` | Loads bytes, and gives the main program its integers. It fails with `InvalidCode` or `CannotStart`. |
+| `run(max_instructions)` | Returns `:halted` or `:trapped(trap)`, which are final, or `:ready` if there's more to run. `run(1)` takes one step. |
+| `results()` | The integers that have been output |
+| `address()` | The next instruction, or the one that halted or trapped |
+| `call_chain()` | Every live frame with its variables, oldest first |
+| `scope_chain()` | The frames in the scope registers, from level 0 |
+| `cycles()` | The counts under [Cycles](#cycles) |
+| `assembler.assemble(text)` | Turns text like the above into bytes, or fails with `InvalidLine` |
+
+`Limits` is the size of the machine's memory: by default 2^24 words and 2^22 frames. Yours is only
+taken as the stack grows, up to about 450 MB with those limits, and 8 bytes for each result.
+
+The demo runs Jensen's device, Knuth's man or boy test and a dangling procedure, and traces the
+scope registers through a run. Its programs are the .asm files in demo/.
+
+    stet build demo/main.stet -o tmp/demo && tmp/demo
+
+## The machine
+A **word** is tagged as an integer of 64 bits, a procedure, a label, a reference or a routine. All
+but an integer belong to a frame, and trap with `frame_ended` if they're used after it has ended.
+References and routines are *indirect*: they can be arguments and answers, but can't be stored.
+Loading or storing a parameter that holds one goes through it.
+
+A **frame** has a mark, then its parameters and other variables, and then its operands. The mark
+says where to return to and which frame encloses it. Variables that aren't parameters start unset,
+and reading one traps. Code starts with the main program's `begin`, at level 0.
+
+An **instruction** is an opcode byte and then its fields, which are little-endian. A `level` (0 to
+31) or a `count` takes 1 byte, an `offset` or `locals` 2, an `address` 4, and a signed `number` 8.
+
+| Byte | Instruction | What it does |
+|-|-|-|
+| 00 | `halt` | Stops. |
+| 01 | `output` | Pops an integer into the results. |
+| 02 | `push number` | Pushes an integer. |
+| 03, 04 | `drop`, `duplicate` | Discards or repeats the top operand. |
+| 10 to 14 | `add`, `subtract`, `multiply`, `divide`, `remainder` | Pops b and then a, and pushes a + b and so on. Division rounds toward 0. Overflow and division by 0 trap. |
+| 15, 16 | `equal`, `less` | Pops b and then a, and pushes 1 if a = b or a < b, or else 0. |
+| 20 | `jump address` | Jumps, and stays in the same frame. |
+| 21 | `jump_if_zero address` | Pops an integer, and jumps if it's 0. |
+| 22 | `label level address` | Pushes a label in the frame that's visible at that level. |
+| 23 | `go_to` | Pops a label, ends all frames newer than its own, drops that frame's operands, and jumps. |
+| 30 | `load level offset` | Pushes a variable's value. |
+| 31 | `store level offset` | Pops a value into a variable. |
+| 32 | `reference level offset` | Pushes a reference to a variable, or the indirect word that it holds. |
+| 33 | `index` | Pops n and then a reference, and does `reference` for the variable n further on in the same frame. |
+| 34 | `read` | Pops a word, and pushes the value that it stands for. |
+| 35 | `write` | Pops an indirect word and then a value, and stores the value through it. |
+| 40 | `begin level count locals` | Heads a procedure with `count` parameters. Running into it traps. |
+| 41 | `call address` | Calls a procedure, inside the frame that's visible one level out from it. The top operands become its parameters. |
+| 42 | `leave` | Pops an answer, ends the frame, and pushes the answer for the caller. |
+| 43 | `procedure address` | Pushes a procedure, tied to the frame that `call` would use here. |
+| 44 | `apply count` | Pops a procedure, and calls it with that many arguments. |
+| 45 | `routine address` | Like `procedure`, for one without parameters that each read or write will call. |
+
+A routine's answer is read or written in its turn. So one that stands for `a[i]` answers with a
+reference, and writing to one that answers with a plain value traps. `trap.message` explains each
+trap, and processor.stet lists them.
+
+### Cycles
+A memory cycle reads or writes one variable or one mark, and `cycles().memory()` adds those up.
+`instructions` and `register_loads` are counted beside them.
+
+| Work | Cycles |
+|-|-|
+| `load` or `store` of a plain variable, at any level | 1 variable read or write |
+| `reference`, `index`, or finding that a parameter is indirect | 1 variable read |
+| Using a procedure, label, reference or routine | 1 mark read, to see that its frame is live, and then the work itself |
+| Entering a frame | 1 mark write, and 1 write for each of its variables |
+| `leave` | 1 mark read |
+| Loading a scope register, other than a new frame's own | 1 mark read |
+
+## What's proved
+- After every call, return and outward jump, the scope registers match the chain of frames that
+  enclose the running one, and only the registers that differed were loaded.
+- A level and an offset lead to the variable that following that chain would find, or else trap.
+- A passed procedure or routine is tied to the frame that's visible where it's created, and a call of it
+  runs directly inside that frame. `go_to` resumes in its label's own frame.
+- Calling a passed procedure traps with `frame_ended` exactly when its enclosing frame has ended, and
+  reading or writing a routine traps then too. A frame that has ended never counts as live again.
+- No bytes make the decoder panic or hang. `run` always ends, and counts no more instructions than
+  it was allowed.
+
+The rest is only tested: that each opcode is decoded and sent to the right step, that words are
+stored and passed unchanged, which frame a direct call or a return goes to, arithmetic, references,
+rereading a routine, the memory cycles, the reported chains, the assembler, and that no program
+makes `run` panic. Its indexes are checked at run time. The tests include random and damaged
+programs, which are compared with a plain machine that has no scope registers.
+
+## Speed
+Reaching a variable reads one register, and an outward jump takes no longer for ending more frames.
+On one core of a shared Xeon server, the best of six runs of bench/main.stet did about 440 million
+instructions a second in a loop, whether that was at level 1 or 31. It did 340 million on calls and
+routines, and 180 million on man or boy for k = 22, which is millions of frames deep. Some runs were
+half as fast.
+
+    stet build bench/main.stet -o tmp/bench && tmp/bench
