@@ -133,6 +133,7 @@ fn reload(
 
   var position = target, level = frames[target].level
   while level > in_use or registers[level].frame != position {
+    // `position` is the new chain's frame at `level`, and the registers above that are done.
     invariant position < frames.size and frames[position].level == level <= innermost
     invariant if level == innermost {
       position == target
