@@ -91,6 +91,23 @@ test "the main program needs all its arguments" {
   expect Machine.new([0x40, 0, 1, 0, 0], [1, 2]) fails CannotStart.wrong_argument_count
 }
 
+test "the main program's arguments are its first variables, in order" {
+  machine = loaded("begin 0 4 1", [5, smallest, largest, -3])
+  expect machine.call_chain()[0].variables
+    == [:integer(5), :integer(smallest), :integer(largest), :integer(-3), :unset]
+}
+
+test "the main program can take 255 arguments, and 256 more don't pass for the same count" {
+  source = "begin 0 255 0 | load 0 254 | output | halt"
+  expect results_of(source, List.filled_by(255, index => -index)) == [-254]
+  expect loaded(source, List.filled(511, 0)) fails CannotStart.wrong_argument_count
+}
+
+test "the main program's arguments count against the limit on words" {
+  expect loaded("begin 0 2 1", [7, 8], Limits { words: 3 }) succeeds
+  expect loaded("begin 0 2 1", [7, 8], Limits { words: 2 }) fails CannotStart.out_of_memory
+}
+
 test "an endless program stops when its instructions are used up, and can carry on" {
   var machine = loaded("begin 0 0 0 | again: push 1 | output | jump again")
   expect machine.run(0) == :ready and machine.address() == 5

@@ -1,12 +1,16 @@
 import random
-import scopemachine { InvalidCode, Limits, Machine, Trap }
+import scopemachine { CannotStart, InvalidCode, Limits, Machine, Trap }
 import ../assembler { assemble }
 import ./generator { random_program }
 import ./plain { Plain }
 
 const max_instructions = 400
 
-fn random_code(seed: Int) -> List<u8> { assemble(random_program(seed)) }
+type Arguments = List<Int> where it.size <= 255
+
+fn random_code(seed: Int, arguments: [Int] = []) -> List<u8> {
+  assemble(random_program(seed, arguments.size))
+}
 
 fn expect_same(machine: Machine, plain: Plain) {
   expect machine.address() == plain.address
@@ -16,9 +20,17 @@ fn expect_same(machine: Machine, plain: Plain) {
   expect machine.scope_chain() == plain.scope_chain()
 }
 
-// Runs a program on both machines, and compares them every `stride` instructions.
-fn compared(code: [u8], limits: Limits, stride: Int) -> Plain {
-  var machine = Machine.new(code, [], limits), plain = Plain.new(code, limits)
+// Runs a program on both machines, and compares them every `stride` instructions. It only fails
+// with CannotStart if both do.
+fn compared(code: [u8], arguments: [Int], limits: Limits, stride: Int) -> Plain {
+  var machine = Machine.new(code, arguments, limits) catch CannotStart(reason) {
+    expect Plain.new(code, arguments, limits) fails plain_reason and plain_reason == reason
+    fail reason
+  }
+
+  expect Plain.new(code, arguments, limits) succeeds
+  var plain = Plain.new(code, arguments, limits)
+  expect_same(machine, plain)
   while plain.status is :ready and plain.cycles.instructions < max_instructions {
     for _ in 0..stride { plain.step() }
     expect machine.run(stride) == plain.status
@@ -28,19 +40,24 @@ fn compared(code: [u8], limits: Limits, stride: Int) -> Plain {
   plain
 }
 
-test "the machine agrees with a plain one after every instruction" (seed: Int) {
-  _ = compared(random_code(seed), Limits {}, 1)
+test "the machine agrees with a plain one after every instruction" (
+  seed: Int,
+  arguments: Arguments,
+) {
+  _ = compared(random_code(seed, arguments), arguments, Limits {}, 1)
 }
 
 test "it agrees however the run is cut up, and however small its memory is" (
   seed: Int,
+  arguments: Arguments,
   stride: u8,
   words: u8,
   frames: u8,
 ) {
   _ = compared(
-    random_code(seed),
-    Limits { words: u32(words) + 4, frames: u32(frames) + 1 },
+    random_code(seed, arguments),
+    arguments,
+    Limits { words: u32(words) + u32(max(arguments.size, 4)), frames: u32(frames) + 1 },
     Int(stride) + 1,
   )
 }
@@ -48,7 +65,7 @@ test "it agrees however the run is cut up, and however small its memory is" (
 test "the random programs reach the cases that matter" {
   var traps = Set<Trap>(), long_runs = 0, runs_with_many_reloads = 0
   for seed in 0..1000 {
-    plain = compared(random_code(seed), Limits { words: 48, frames: 14 }, 50)
+    plain = compared(random_code(seed), [], Limits { words: 48, frames: 14 }, 50)
     if plain.status is :trapped(trap) { traps.add(trap) }
     if plain.cycles.instructions >= max_instructions { long_runs += 1 }
     if plain.cycles.register_loads > 2 * plain.cycles.mark_writes { runs_with_many_reloads += 1 }
@@ -62,13 +79,19 @@ test "the random programs reach the cases that matter" {
 
 test "a program with damaged bytes is refused, or runs as it does on the plain machine" (
   seed: Int,
+  arguments: Arguments,
 ) {
   var rng = random.new(seed)
-  intact = random_code(seed)
+  intact = random_code(seed, arguments)
   for _ in 0..20 {
-    // The main program's `begin` is spared, since the plain machine takes no arguments.
     var code = copy intact
-    for _ in 0..3 { code[rng.between(5, code.size - 1)] = u8(rng.below(0x48)) }
-    _ = compared(code, Limits { words: 1000 }, 20) catch InvalidCode(_) { continue }
+    for _ in 0..3 { code[rng.below(code.size)] = u8(rng.below(0x48)) }
+    _ = compared(code, arguments, Limits { words: 1000 }, 20) catch _ { continue }
   }
+}
+
+test "both machines start or refuse each small main program alike" {
+  code = assemble("begin 0 {each(0..3)} {each(0..3)}\npush 1\nhalt")
+  limits = Limits { words: u32(each(0..6)), frames: u32(each(0..2)) }
+  _ = compared(code, [9, -4, 7][..each(0..=3)], limits, 1) catch CannotStart(_) {}
 }

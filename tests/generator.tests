@@ -11,10 +11,13 @@ const a_label = 1
 const a_name = 2
 const a_number = 3
 
-pub fn random_program(seed: Int) -> Text {
+// The main program outputs its arguments, and then reuses their variables.
+pub fn random_program(seed: Int, parameter_count: Size) -> Text {
   var rng = random.new(seed)
-  var source = """
-    begin 0 0 4 | procedure p1_0 | store 0 {a_procedure} | label 0 resume0_0 | store 0 {a_label}
+  var source = "begin 0 {parameter_count} {max(4 - parameter_count, 0)} | "
+  for offset in 0..parameter_count { source += "load 0 {offset} | output | " }
+  source += """
+    procedure p1_0 | store 0 {a_procedure} | label 0 resume0_0 | store 0 {a_label}
     push 0 | store 0 {a_name} | push 0 | store 0 {a_number}
     resume0_0: {statements(edit rng, 0, 2)} | resume0_1: {call(edit rng, 0)} | jump resume0_0
     """

@@ -2,7 +2,9 @@
 //
 // It runs the bytes as they are, gives each frame its own lists, never reuses a frame's memory,
 // and has no scope registers: it finds every variable by following the enclosing frames.
-import scopemachine { Cycles, Destination, Frame, Limits, Status, Trap, Value, Variable }
+import scopemachine {
+  CannotStart, Cycles, Destination, Frame, Limits, Status, Trap, Value, Variable,
+}
 
 type Reason = asked | reading | writing
 
@@ -26,9 +28,15 @@ pub type Plain {
   pub readonly cycles: Cycles = Cycles {},
 }
 
-// The code has to be valid, and its main program can't have parameters.
-pub fn Plain.new(code: [u8], limits: Limits) -> Plain {
-  variables = List.filled(code.load_le16(3), Value.unset)
+// The code has to be valid.
+pub fn Plain.new(code: [u8], arguments: [Int], limits: Limits) -> Plain fails CannotStart {
+  if arguments.size != code[2] { fail :wrong_argument_count }
+
+  var variables = List<Value>()
+  for number in arguments { variables.push(:integer(number)) }
+  for _ in 0..code.load_le16(3) { variables.push(:unset) }
+  if variables.size > limits.words or limits.frames < 1 { fail :out_of_memory }
+
   frame = Frame { serial: 0, level: 0, enclosing: none, procedure: 0, variables }
   Plain { code, limits, all: [Activation { frame }] }
 }
