@@ -81,10 +81,15 @@ const opcode_of_byte = List.filled_by(256, byte => Opcode.all.first_where(it => 
 pub fn decode(code: [u8]) -> Program fails InvalidCode {
   claim never panics
   claim terminates
+  claim if succeeds {
+    is_runnable(result.instructions) and result.addresses.size == result.instructions.size
+  }
 
   end = u32.of(code.size) else fail InvalidCode { address: 1 << 32, defect: :too_long }
   var instructions = List<Instruction>(), addresses = List<u32>(), address = 0
   while address < code.size {
+    invariant instructions.size <= address <= code.size
+
     (instruction, size) = decode_one(code[address..]) catch defect {
       fail InvalidCode { address, defect }
     }
@@ -99,6 +104,8 @@ pub fn decode(code: [u8]) -> Program fails InvalidCode {
   }
 
   for position in 0..instructions.size {
+    invariant every done in 0..position { has_valid_target(instructions[done], instructions) }
+
     if not instructions[position].opcode.fields.has(:target) { continue }
     target = find_target(instructions[position], instructions, addresses) catch defect {
       fail InvalidCode { address: addresses[position], defect }
@@ -152,4 +159,23 @@ fn find_target(source: Instruction, all: [Instruction], addresses: [u32]) -> Int
   if source.opcode is :routine and target.count > 0 { fail :routine_has_parameters }
 
   position
+}
+
+// What the processor relies on: that running can't get past the list, and that targets are valid.
+pub spec fn is_runnable(all: [Instruction]) -> Bool {
+  2 <= all.size <= 1 << 32
+    and all[all.size - 1] == Instruction { opcode: :begin }
+    and every instruction in all { has_valid_target(instruction, all) }
+}
+
+pub spec fn has_valid_target(instruction: Instruction, all: [Instruction]) -> Bool {
+  match instruction.opcode {
+    :jump | :jump_if_zero | :label => 0 <= instruction.operand < all.size
+    :call | :procedure | :routine => is_procedure(instruction.operand, all)
+    else => true
+  }
+}
+
+pub spec fn is_procedure(position: Int, all: [Instruction]) -> Bool {
+  0 <= position < all.size and all[position].opcode is :begin and all[position].level > 0
 }
