@@ -4,7 +4,7 @@
 // parameters, and the operands that it's working on lie above them.
 
 import ./frames { Call, FrameId, FrameStack, Level, Purpose }
-import ./instructions { Instruction }
+import ./instructions { Instruction, is_procedure, is_runnable }
 
 // Ties an instruction's position, or a variable's offset, to the frame that it belongs with. A word
 // can outlive that frame, so a link is only used by way of `follow`.
@@ -73,6 +73,45 @@ pub type Processor {
   // This leaves out what the frame stack counts.
   counted: Cycles = Cycles {},
 }
+  claim is_runnable(@instructions) and 0 <= @position < @instructions.size
+  claim @words.size <= @limits.words and @stack.frames.size <= @limits.frames
+
+  // Each frame's variables are on the stack, and no two frames share one.
+  claim every frame in @stack.frames { frame.call.start <= frame.call.end <= @words.size }
+  claim every later in 0..@stack.frames.size {
+    every earlier in 0..later {
+      @stack.frames[earlier].call.end <= @stack.frames[later].call.start
+    }
+  }
+
+  // Each frame has an instruction to return to.
+  claim every frame in @stack.frames {
+    frame.call.procedure < @instructions.size and frame.call.called_from + 1 < @instructions.size
+  }
+
+  claim every word in @words { word.is_valid(@instructions, @stack) }
+
+// A word's target is in the code or, for as long as its frame lasts, among that frame's variables.
+// A procedure's frame is one level out from it.
+pub spec fn Word.is_valid(self, instructions: [Instruction], stack: FrameStack) -> Bool {
+  match self {
+    :unset | :integer(_) => true
+    :label(link) => link.target < instructions.size
+    :reference(link) => link.frame.serial <= stack.calls
+      and if stack.is_live(link.frame) {
+        call = stack.frames[link.frame.position].call
+        call.start + link.target < call.end
+      }
+    :procedure(link) | :routine(link) => is_procedure(link.target, instructions)
+      and link.frame.serial <= stack.calls
+      and if stack.is_live(link.frame) {
+        stack.frames[link.frame.position].level + 1 == instructions[link.target].level
+      }
+  }
+}
+
+spec fn Processor.accepts(self, word: Word) -> Bool { word.is_valid(@instructions, @stack) }
+spec fn Processor.has_next(self) -> Bool { @position + 1 < @instructions.size }
 
 // The first instruction has to be the main program's `begin`, and the limits have to leave room
 // for its frame.
@@ -81,6 +120,9 @@ pub fn Processor.new(
   arguments: [Int],
   limits: Limits,
 ) -> Processor {
+  proved require is_runnable(instructions)
+  proved require limits.frames > 0 and arguments.size + instructions[0].words <= limits.words
+
   var words = arguments.map(number => Word.integer(number))
   words.grow_by(instructions[0].words, :unset)
   call = Call { start: 0, end: u32(words.size), procedure: 0, called_from: 0 }
@@ -106,6 +148,8 @@ pub fn Processor.run(edit self, max_instructions: Size) {
   // These are locals so that they stay in the host's registers.
   var left = max_instructions, next = @position
   while left > 0 {
+    invariant 0 <= next < @instructions.size
+
     left -= 1
     @position = next
     next = @execute(@instructions[next]) catch stop {
@@ -125,6 +169,9 @@ pub fn Processor.run(edit self, max_instructions: Size) {
 // Returns the position of the instruction to run next, as do the helpers below that may call,
 // return or jump.
 inline fn Processor.execute(edit self, instruction: Instruction) -> Int fails Halt | Trap {
+  proved require instruction == @instructions[@position]
+  claim if succeeds { 0 <= result < @instructions.size }
+
   match instruction.opcode {
     :halt => fail Halt {}
     :output => @results.push(@pop_integer())
@@ -169,6 +216,8 @@ inline fn Processor.execute(edit self, instruction: Instruction) -> Int fails Ha
 // Operands
 
 inline fn Processor.push(edit self, word: Word) fails Trap {
+  proved require @accepts(word)
+
   if @words.size >= @limits.words { fail :out_of_words }
   @words.push(word)
 }
@@ -223,6 +272,8 @@ inline fn Processor.locate(self, instruction: Instruction) -> Int fails Trap {
 }
 
 inline fn Processor.load(edit self, place: Int) -> Int fails Trap {
+  proved require 0 <= place < @words.size and @has_next()
+
   word = @fetch(place)
   :integer(number) = word else return @read(word)
   @push(:integer(number))
@@ -230,6 +281,8 @@ inline fn Processor.load(edit self, place: Int) -> Int fails Trap {
 }
 
 inline fn Processor.store(edit self, place: Int) -> Int fails Trap {
+  proved require 0 <= place < @words.size and @has_next()
+
   if @words[place].is_indirect() { return @write(@fetch(place)) }
   @assign(place)
   @position + 1
@@ -237,6 +290,7 @@ inline fn Processor.store(edit self, place: Int) -> Int fails Trap {
 
 // Pushes the value that a word stands for. If it's a routine, `leave` brings its answer back here.
 inline fn Processor.read(edit self, word: Word) -> Int fails Trap {
+  proved require @accepts(word) and @has_next()
   claim if word is :routine(link) and succeeds { @has_entered(link, old @stack, result) }
   claim if word is :routine(link) and not (old @stack).is_live(link.frame) { fails :frame_ended }
 
@@ -250,6 +304,7 @@ inline fn Processor.read(edit self, word: Word) -> Int fails Trap {
 // Pops a value into the variable that a word stands for. While a routine finds that variable, the
 // value waits among the operands.
 inline fn Processor.write(edit self, word: Word) -> Int fails Trap {
+  proved require @accepts(word) and @has_next()
   claim if word is :routine(link) and succeeds { @has_entered(link, old @stack, result) }
   claim if word is :routine(link) and not (old @stack).is_live(link.frame) { fails :frame_ended }
 
@@ -281,6 +336,8 @@ inline fn Processor.assign(edit self, place: Int) fails Trap {
 
 // Pushes a word that stands for a variable. A parameter that's indirect is passed on as it is.
 inline fn Processor.refer(edit self, place: Int, variable: Link) fails Trap {
+  proved require 0 <= place < @words.size and @accepts(:reference(variable))
+
   word = @fetch(place)
   @push(if word.is_indirect() { word } else { :reference(variable) })
 }
@@ -330,12 +387,15 @@ inline fn Processor.place_of(edit self, reference: Link) -> Int fails Trap {
 // Calls, returns and outward jumps
 
 inline fn Processor.call(edit self, procedure: Int) -> Int fails Trap {
+  proved require is_procedure(procedure, @instructions) and @has_next()
+
   level = @instructions[procedure].level - 1
   if level > @stack.level { fail :no_such_level }
   @enter(procedure, @stack.registers[level].frame, :call)
 }
 
 inline fn Processor.apply(edit self, argument_count: u8) -> Int fails Trap {
+  proved require @has_next()
   claim if succeeds {
     (old @words).last() is some(:procedure(link)) and @has_entered(link, old @stack, result)
   }
@@ -353,6 +413,10 @@ inline fn Processor.apply(edit self, argument_count: u8) -> Int fails Trap {
 // The arguments stay where the caller pushed them, and become the new frame's first variables.
 inline fn Processor.enter(edit self, procedure: Int, enclosing: u32, purpose: Purpose) -> Int
     fails Trap {
+  proved require is_procedure(procedure, @instructions) and @has_next()
+  proved require @stack.frames.get(enclosing) is some(frame)
+    and frame.level + 1 == @instructions[procedure].level
+
   header = @instructions[procedure]
   if @operand_count() < header.count { fail :missing_operand }
   if @stack.frames.size >= @limits.frames { fail :out_of_frames }
