@@ -9,6 +9,8 @@ SPEC.md leaves the machine to be invented. These are the choices that its owner 
   empty, so it's loaded again when its level comes back into use, even with the frame it held before.
 - **May a procedure outlive its enclosing frame if nobody calls it?** Here it may be stored and
   returned freely, and only a call traps.
+- **What happens when the cycle counts are full?** Here the machine traps with `out_of_cycles`, so
+  that a count is never wrong and never crashes the host. That takes decades of running.
 
 ## Rules that must always hold
 1. A passed procedure sees the variables of the place where it was created, whoever calls it.
@@ -30,5 +32,6 @@ SPEC.md leaves the machine to be invented. These are the choices that its owner 
 - `leave` in the main program traps. A program ends with `halt`, which leaves its frames to be read.
 - A trap doesn't undo the part of its instruction that was done, and that instruction is counted. A
   trap on a routine's answer is reported at the read or write that called the routine.
+- `out_of_cycles` is reported at the instruction that would have run next, which isn't counted.
 - Setting up the main program's frame costs no cycles.
 - A mark counts against `Limits.frames`, and not against `Limits.words`.

@@ -109,7 +109,8 @@ trap, and processor.stet lists them.
 
 ### Cycles
 A memory cycle reads or writes one variable or one mark, and `cycles().memory()` adds those up.
-`instructions` and `register_loads` are counted beside them.
+`instructions` and `register_loads` are counted beside them. Once the instructions and the memory
+cycles add up to 2^60, the machine traps with `out_of_cycles`.
 
 | Work | Cycles |
 |-|-|

@@ -35,6 +35,7 @@ pub type FrameStack {
   pub readonly register_loads: Int = 0,
 }
   claim 1 <= @frames.size <= 1 << 32
+  claim 0 <= @calls <= @register_loads
   claim is_nested(@frames)
   claim every frame in @frames { frame.serial <= @calls }
   claim every later in 0..@frames.size {
@@ -78,6 +79,7 @@ pub fn FrameStack.is_live(self, id: FrameId) -> Bool {
 pub inline fn FrameStack.enter(edit self, enclosing: u32, call: Call) {
   require enclosing < @frames.size < 1 << 32
   require @frames[enclosing].level + 1 < register_count
+  require @register_loads <= Int.max_value() - register_count
 
   // The new frame has the given surroundings, and a serial that no frame has had before.
   claim @calls == old @calls + 1 and @level == (old @frames)[enclosing].level + 1
@@ -95,6 +97,7 @@ pub inline fn FrameStack.enter(edit self, enclosing: u32, call: Call) {
 // Ends every frame above the one at `position`. A return ends one, and an outward jump any number.
 pub inline fn FrameStack.unwind_to(edit self, position: u32) {
   require position < @frames.size
+  require @register_loads <= Int.max_value() - register_count
   claim @frames == (old @frames)[..position + 1] and @calls == old @calls
   claim loaded_only_what_differs(old self, self)
 

@@ -37,6 +37,7 @@ pub table Trap         | message: Str {
   ran_past_end         | "the procedure ran past its last instruction"
   out_of_words         | "the stack has reached Limits.words"
   out_of_frames        | "the stack has reached Limits.frames"
+  out_of_cycles        | "the machine can't count any more cycles"
 }
 
 data Halt {}
@@ -46,15 +47,25 @@ pub type Status = ready | halted | trapped(Trap)
 // The size of the machine's memory. The host's memory is only taken as the stack grows.
 pub data Limits { words: u32 = 1 << 24, frames: u32 = 1 << 22 }
 
+// Any four of these add up to an Int.
+pub type Count = Int where 0 <= it < 1 << 61
+
+// No instruction starts once the instructions and the memory cycles add up to this, so that no
+// count can overflow. That takes decades.
+pub const work_limit = 1 << 60
+
+// The most work is a call that writes the largest frame.
+pub const max_instruction_work = 1 << 17
+
 // The work that a program has done. A memory cycle reads or writes one variable, or one frame's
 // mark. Instructions and operands are taken to be inside the processor, and cost no cycles.
 pub data Cycles {
-  instructions: Int = 0,
-  register_loads: Int = 0,
-  variable_reads: Int = 0,
-  variable_writes: Int = 0,
-  mark_reads: Int = 0,
-  mark_writes: Int = 0,
+  instructions: Count = 0,
+  register_loads: Count = 0,
+  variable_reads: Count = 0,
+  variable_writes: Count = 0,
+  mark_reads: Count = 0,
+  mark_writes: Count = 0,
 }
 
 pub fn Cycles.memory(self) -> Int {
@@ -110,6 +121,17 @@ pub spec fn Word.is_valid(self, instructions: [Instruction], stack: FrameStack) 
   }
 }
 
+// The instructions plus the memory cycles.
+spec fn Processor.work(self) -> Int {
+  @counted.instructions
+    + @counted.variable_reads
+    + @counted.variable_writes
+    + @counted.mark_reads
+    + @stack.register_loads
+}
+
+pub spec fn Processor.counts_fit(self) -> Bool { @work() < work_limit + max_instruction_work }
+
 spec fn Processor.accepts(self, word: Word) -> Bool { word.is_valid(@instructions, @stack) }
 spec fn Processor.has_next(self) -> Bool { @position + 1 < @instructions.size }
 
@@ -130,6 +152,8 @@ pub fn Processor.new(
 }
 
 pub fn Processor.cycles(self) -> Cycles {
+  proved require @counts_fit()
+
   // A register is loaded from its frame's mark, unless the frame is the one that's being entered.
   Cycles {
     ..@counted,
@@ -140,15 +164,39 @@ pub fn Processor.cycles(self) -> Cycles {
 }
 
 pub fn Processor.run(edit self, max_instructions: Size) {
+  proved require @counts_fit()
   claim terminates
+  claim @counts_fit()
   claim 0 <= @counted.instructions - old @counted.instructions <= max_instructions
 
-  if @status is not :ready { return }
+  var left = max_instructions
+  while left > 0 and @status is :ready {
+    invariant @counts_fit()
+
+    cycles = @cycles()
+    room = work_limit - cycles.instructions - cycles.memory()
+    if room <= 0 {
+      @status = :trapped(:out_of_cycles)
+      return
+    }
+
+    // Only the last of these can reach the limit, so none of them has to test it.
+    batch = min(left, room.ceil_div(max_instruction_work))
+    @run_batch(batch)
+    left -= batch
+  }
+}
+
+fn Processor.run_batch(edit self, size: Size) {
+  proved require @work() + (size - 1) * max_instruction_work < work_limit
+  claim @counts_fit()
+  claim 0 <= @counted.instructions - old @counted.instructions <= size
 
   // These are locals so that they stay in the host's registers.
-  var left = max_instructions, next = @position
+  var left = size, next = @position
   while left > 0 {
     invariant 0 <= next < @instructions.size
+    invariant @work() <= (old self).work() + (size - left) * (max_instruction_work - 1)
 
     left -= 1
     @position = next
@@ -163,7 +211,7 @@ pub fn Processor.run(edit self, max_instructions: Size) {
   }
 
   if @status is :ready { @position = next }
-  @counted.instructions += max_instructions - left
+  @counted.instructions += size - left
 }
 
 // Returns the position of the instruction to run next, as do the helpers below that may call,
@@ -171,6 +219,7 @@ pub fn Processor.run(edit self, max_instructions: Size) {
 inline fn Processor.execute(edit self, instruction: Instruction) -> Int fails Halt | Trap {
   proved require instruction == @instructions[@position]
   claim if succeeds { 0 <= result < @instructions.size }
+  claim @work() < (old self).work() + max_instruction_work
 
   match instruction.opcode {
     :halt => fail Halt {}

@@ -6,6 +6,7 @@ pub module
 import ./instructions
 import ./processor { Link, Processor, Word }
 
+pub type Count = processor.Count
 pub type Cycles = processor.Cycles
 pub type Defect = instructions.Defect
 pub type InvalidCode = instructions.InvalidCode
@@ -45,6 +46,7 @@ pub type Value =
 pub data Frame { serial: Int, level: Int, enclosing: Int?, procedure: Int, variables: List<Value> }
 
 pub type Machine { processor: Processor, addresses: List<u32> }
+  claim @processor.counts_fit()
 
 // Loads a program, and stops before its first instruction.
 pub fn Machine.new(code: [u8], arguments: [Int] = [], limits: Limits = Limits {}) -> Machine

@@ -1,0 +1,25 @@
+import ./assembler { assemble }
+import ./instructions { decode }
+
+// A processor that has run for so long that it only has `room` for that much more work.
+fn worn(source: Str, room: Int) -> Processor {
+  program = decode(assemble(source.replace("|", "\n")))
+  var processor = Processor.new(program.instructions, [], Limits {})
+  processor.counted.variable_writes = work_limit - room
+  processor
+}
+
+test "the counts run out at the same instruction, however the run is cut up" {
+  room = each(0, 1, 5, max_instruction_work + 1)
+  stride = each(1, 7, 1 << 56)
+  var processor = worn("begin 0 0 0 | again: jump again", room)
+  while processor.status is :ready { processor.run(stride) }
+  expect processor.status == :trapped(:out_of_cycles) and processor.cycles().instructions == room
+}
+
+test "the instruction that passes the limit is finished, and counted in full" {
+  var processor = worn("begin 0 0 0 | call p | p: begin 1 0 65535 | halt", 1)
+  processor.run(9)
+  expect processor.status == :trapped(:out_of_cycles) and processor.position == 3
+  expect processor.cycles().memory() == work_limit + 65535
+}
