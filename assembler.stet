@@ -6,6 +6,9 @@
 
 pub module
 
+must not panic
+must terminate
+
 import ./frames { register_count }
 import ./instructions { Field, Opcode }
 
@@ -44,6 +47,8 @@ data Statement { line: Int, opcode: Opcode, operands: List<Str> }
 pub fn assemble(source: Str) -> List<u8> fails InvalidLine {
   var names = Names(), statements = List<Statement>(), address = 0
   for index, text in source.lines() {
+    invariant 0 <= address <= 9 * index
+
     line = index + 1
     words = text.cut(';').0.words().list()
     rest = define_names(edit names, words, address) catch mistake {

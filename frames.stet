@@ -79,7 +79,7 @@ pub fn FrameStack.is_live(self, id: FrameId) -> Bool {
 pub inline fn FrameStack.enter(edit self, enclosing: u32, call: Call) {
   require enclosing < @frames.size < 1 << 32
   require @frames[enclosing].level + 1 < register_count
-  require @register_loads <= Int.max_value() - register_count
+  require @calls <= @register_loads <= Int.max_value() - register_count
 
   // The new frame has the given surroundings, and a serial that no frame has had before.
   claim @calls == old @calls + 1 and @level == (old @frames)[enclosing].level + 1

@@ -122,6 +122,7 @@ pub fn decode(code: [u8]) -> Program fails InvalidCode {
 // Returns the instruction that the bytes start with, and its size.
 fn decode_one(bytes: [u8]) -> (Instruction, Size) fails Defect {
   require not bytes.is_empty()
+  claim if succeeds { 1 <= result.1 <= bytes.size }
 
   opcode = opcode_of_byte[bytes[0]] else fail :unknown_opcode
   var instruction = Instruction { opcode }, at: Size = 1

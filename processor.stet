@@ -73,7 +73,7 @@ pub fn Cycles.memory(self) -> Int {
 }
 
 pub type Processor {
-  instructions: List<Instruction>,
+  pub readonly instructions: List<Instruction>,
   limits: Limits,
   pub readonly stack: FrameStack,
   pub readonly words: List<Word>,
@@ -104,7 +104,7 @@ pub type Processor {
 
 // A word's target is in the code or, for as long as its frame lasts, among that frame's variables.
 // A procedure's frame is one level out from it.
-pub spec fn Word.is_valid(self, instructions: [Instruction], stack: FrameStack) -> Bool {
+spec fn Word.is_valid(self, instructions: [Instruction], stack: FrameStack) -> Bool {
   match self {
     :unset | :integer(_) => true
     :label(link) => link.target < instructions.size
@@ -132,7 +132,7 @@ spec fn Processor.work(self) -> Int {
 
 pub spec fn Processor.counts_fit(self) -> Bool { @work() < work_limit + max_instruction_work }
 
-spec fn Processor.accepts(self, word: Word) -> Bool { word.is_valid(@instructions, @stack) }
+pub spec fn Processor.accepts(self, word: Word) -> Bool { word.is_valid(@instructions, @stack) }
 spec fn Processor.has_next(self) -> Bool { @position + 1 < @instructions.size }
 
 // The first instruction has to be the main program's `begin`, and the limits have to leave room
@@ -166,7 +166,7 @@ pub fn Processor.cycles(self) -> Cycles {
 pub fn Processor.run(edit self, max_instructions: Size) {
   proved require @counts_fit()
   claim terminates
-  claim @counts_fit()
+  claim @counts_fit() and @instructions == old @instructions
   claim 0 <= @counted.instructions - old @counted.instructions <= max_instructions
 
   var left = max_instructions
@@ -217,7 +217,8 @@ fn Processor.run_batch(edit self, size: Size) {
 // Returns the position of the instruction to run next, as do the helpers below that may call,
 // return or jump.
 inline fn Processor.execute(edit self, instruction: Instruction) -> Int fails Halt | Trap {
-  proved require instruction == @instructions[@position]
+  proved require instruction == @instructions[@position] and @work() < work_limit
+  claim never panics
   claim if succeeds { 0 <= result < @instructions.size }
   claim @work() < (old self).work() + max_instruction_work
 

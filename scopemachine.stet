@@ -3,6 +3,10 @@
 
 pub module
 
+// No code, arguments or limits can crash or hang the program that uses this.
+must not panic
+must terminate
+
 import ./instructions
 import ./processor { Link, Processor, Word }
 
@@ -46,7 +50,7 @@ pub type Value =
 pub data Frame { serial: Int, level: Int, enclosing: Int?, procedure: Int, variables: List<Value> }
 
 pub type Machine { processor: Processor, addresses: List<u32> }
-  claim @processor.counts_fit()
+  claim @processor.counts_fit() and @addresses.size == @processor.instructions.size
 
 // Loads a program, and stops before its first instruction.
 pub fn Machine.new(code: [u8], arguments: [Int] = [], limits: Limits = Limits {}) -> Machine
@@ -89,6 +93,8 @@ pub fn Machine.scope_chain(self) -> List<Frame> {
 }
 
 fn Machine.frame_at(self, position: Int) -> Frame {
+  proved require 0 <= position < @processor.stack.frames.size
+
   frames = @processor.stack.frames
   frame = frames[position]
   Frame {
@@ -101,6 +107,8 @@ fn Machine.frame_at(self, position: Int) -> Frame {
 }
 
 fn Machine.value_of(self, word: Word) -> Value {
+  proved require @processor.accepts(word)
+
   match word {
     :unset => :unset
     :integer(number) => :integer(number)
@@ -112,5 +120,7 @@ fn Machine.value_of(self, word: Word) -> Value {
 }
 
 fn Machine.destination_of(self, link: Link) -> Destination {
+  proved require link.target < @addresses.size
+
   Destination { address: @addresses[link.target], frame: link.frame.serial }
 }
