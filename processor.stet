@@ -72,6 +72,16 @@ pub fn Cycles.memory(self) -> Int {
   @variable_reads + @variable_writes + @mark_reads + @mark_writes
 }
 
+// The cycles that the frame stack doesn't count. These aren't Counts, since testing that range
+// would slow the run loop.
+type Tally {
+  instructions: Int = 0,
+  variable_reads: Int = 0,
+  variable_writes: Int = 0,
+  mark_reads: Int = 0,
+}
+  claim @instructions >= 0, @variable_reads >= 0, @variable_writes >= 0, @mark_reads >= 0
+
 pub type Processor {
   pub readonly instructions: List<Instruction>,
   limits: Limits,
@@ -81,8 +91,7 @@ pub type Processor {
   pub readonly position: Int = 1,
   pub readonly status: Status = :ready,
   pub readonly results: List<Int> = [],
-  // This leaves out what the frame stack counts.
-  counted: Cycles = Cycles {},
+  counted: Tally = Tally {},
 }
   claim is_runnable(@instructions) and 0 <= @position < @instructions.size
   claim @words.size <= @limits.words and @stack.frames.size <= @limits.frames
@@ -156,8 +165,10 @@ pub fn Processor.cycles(self) -> Cycles {
 
   // A register is loaded from its frame's mark, unless the frame is the one that's being entered.
   Cycles {
-    ..@counted,
+    instructions: @counted.instructions,
     register_loads: @stack.register_loads,
+    variable_reads: @counted.variable_reads,
+    variable_writes: @counted.variable_writes,
     mark_reads: @counted.mark_reads + @stack.register_loads - @stack.calls,
     mark_writes: @stack.calls,
   }
