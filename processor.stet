@@ -3,8 +3,10 @@
 // All frames keep their words on one stack. A frame's variables come first, starting with its
 // parameters, and the operands that it's working on lie above them.
 
-import ./frames { Call, FrameId, FrameStack, Level, Purpose }
+import ./frames { Call, Frame, FrameId, FrameStack, Level, Purpose }
 import ./instructions { Instruction, is_procedure, is_runnable }
+
+part terms
 
 // Ties an instruction's position, or a variable's offset, to the frame that it belongs with. A word
 // can outlive that frame, so a link is only used by way of `follow`.
@@ -228,10 +230,88 @@ fn Processor.run_batch(edit self, size: Size) {
 // Returns the position of the instruction to run next, as do the helpers below that may call,
 // return or jump.
 inline fn Processor.execute(edit self, instruction: Instruction) -> Int fails Halt | Trap {
+  spec was = old self
+  spec opcode = instruction.opcode
+  spec target = instruction.operand
+
   proved require instruction == @instructions[@position] and @work() < work_limit
   claim never panics
   claim if succeeds { 0 <= result < @instructions.size }
-  claim @work() < (old self).work() + max_instruction_work
+  claim @work() < was.work() + max_instruction_work
+
+  // A direct call runs inside the frame that's visible one level out from its procedure.
+  claim if opcode is :call {
+    level = was.instructions[target].level - 1
+    succeeds == (level <= was.stack.level and was.can_enter(target, was.words.size))
+      and if succeeds {
+        @has_called(target, was, :call, result)
+          and @enclosing_serial() == was.stack.seen_at(level).serial
+          and @has_variables_from(was.words)
+      }
+  }
+
+  // A new procedure, routine or label is tied to a frame that's visible where it's created.
+  claim if opcode is :procedure | :routine | :label {
+    level = if opcode is :label { instruction.level } else { was.instructions[target].level - 1 }
+    succeeds == (level <= was.stack.level and was.words.size < was.limits.words)
+      and if succeeds {
+        (opcode, @top()) is (:procedure, some(:procedure(link)))
+            | (:routine, some(:routine(link)))
+            | (:label, some(:label(link)))
+          and @words[..@words.size - 1] == was.words
+          and link.target == target
+          and @stack.is_live(link.frame)
+          and link.frame.serial == was.stack.seen_at(level).serial
+      }
+  }
+
+  // A passed procedure runs inside the frame that it's tied to, or traps if that has ended.
+  claim if opcode is :apply {
+    if was.top() is some(:procedure(link)) {
+      (fails Trap.frame_ended) == not was.stack.is_live(link.frame)
+        and succeeds
+          == (was.stack.is_live(link.frame)
+            and was.instructions[link.target].count == instruction.count
+            and was.can_enter(link.target, was.words.size - 1))
+        and if succeeds {
+          @has_called(link.target, was, :call, result)
+            and @enclosing_serial() == link.frame.serial
+            and @has_variables_from(was.words[..was.words.size - 1])
+        }
+    } else {
+      fails
+    }
+  }
+
+  // An outward jump resumes in its label's frame, or traps if that has ended.
+  claim if opcode is :go_to {
+    if was.top() is some(:label(link)) {
+      if was.stack.is_live(link.frame) {
+        succeeds
+          and result == link.target
+          and @stack.frames.is_prefix_of(was.stack.frames)
+          and @stack.running().serial == link.frame.serial
+          and @words == was.words[..@stack.running().call.end]
+      } else {
+        fails Trap.frame_ended
+      }
+    } else {
+      fails
+    }
+  }
+
+  // A return ends one frame, and resumes its caller just after the call, with the answer on top.
+  claim if opcode is :leave and was.stack.running().call.purpose is :call {
+    call = was.stack.running().call
+    if was.stack.frames.size > 1 and was.top() is some(answer) {
+      succeeds
+        and result == call.called_from + 1
+        and @stack.frames == was.callers()
+        and @words == was.words[..call.start] + [answer]
+    } else {
+      fails
+    }
+  }
 
   match instruction.opcode {
     :halt => fail Halt {}
@@ -452,6 +532,7 @@ inline fn Processor.call(edit self, procedure: Int) -> Int fails Trap {
 
   level = @instructions[procedure].level - 1
   if level > @stack.level { fail :no_such_level }
+  proof @stack.registers_agree(level)
   @enter(procedure, @stack.registers[level].frame, :call)
 }
 

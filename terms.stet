@@ -1,0 +1,48 @@
+// The terms that the claims on `Processor.execute` use. None of this runs.
+part of processor
+
+// The top operand. A variable isn't one, and nor is an operand of the caller's.
+spec fn Processor.top(self) -> Word? {
+  if @words.size > @stack.running().call.end { @words[@words.size - 1] } else { none }
+}
+
+spec fn Processor.callers(self) -> [Frame] { @stack.frames[..@stack.frames.size - 1] }
+
+spec fn Processor.enclosing_serial(self) -> Int? {
+  @stack.frames.get(@stack.running().enclosing)?.serial
+}
+
+// With `height` words on the stack, a procedure has its arguments, and room for its frame.
+spec fn Processor.can_enter(self, procedure: Int, height: Int) -> Bool {
+  @instructions.get(procedure) is some(header)
+    and height - @stack.running().call.end >= header.count
+    and height + header.words <= @limits.words
+    and @stack.frames.size < @limits.frames
+}
+
+// One frame has been added. It's about to run the procedure, and will return to where `was` is.
+spec fn Processor.has_called(
+  self,
+  procedure: Int,
+  was: Processor,
+  purpose: Purpose,
+  next: Int,
+) -> Bool {
+  call = @stack.running().call
+  @callers() == was.stack.frames
+    and call.procedure == procedure
+    and call.called_from == was.position
+    and call.purpose == purpose
+    and next == procedure + 1
+}
+
+// The running frame's parameters are the last of `words`, and its other variables are unset.
+spec fn Processor.has_variables_from(self, words: [Word]) -> Bool {
+  call = @stack.running().call
+  header = @instructions[call.procedure]
+  call.start == words.size - header.count
+    and call.end == words.size + header.words
+    and @words.size == call.end
+    and words.is_prefix_of(@words)
+    and every place in words.size..@words.size { @words[place] is :unset }
+}
