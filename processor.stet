@@ -111,18 +111,19 @@ pub type Processor {
     frame.call.procedure < @instructions.size and frame.call.called_from + 1 < @instructions.size
   }
 
-  claim every word in @words { word.is_valid(@instructions, @stack) }
+  claim every word in @words { word.is_valid(@instructions, @stack, @words) }
 
-// A word's target is in the code or, for as long as its frame lasts, among that frame's variables.
-// A procedure's frame is one level out from it.
-spec fn Word.is_valid(self, instructions: [Instruction], stack: FrameStack) -> Bool {
+// A link's target is in the code or, for as long as its frame lasts, is a variable of that frame
+// that isn't indirect. A procedure's frame is one level out from it.
+spec fn Word.is_valid(self, instructions: [Instruction], stack: FrameStack, words: [Word]) -> Bool {
   match self {
     :unset | :integer(_) => true
     :label(link) => link.target < instructions.size
     :reference(link) => link.frame.serial <= stack.calls
       and if stack.is_live(link.frame) {
         call = stack.frames[link.frame.position].call
-        call.start + link.target < call.end
+        place = call.start + link.target
+        place < call.end and words.get(place) is not some(:reference(_) | :routine(_))
       }
     :procedure(link) | :routine(link) => is_procedure(link.target, instructions)
       and link.frame.serial <= stack.calls
@@ -143,7 +144,10 @@ spec fn Processor.work(self) -> Int {
 
 pub spec fn Processor.counts_fit(self) -> Bool { @work() < work_limit + max_instruction_work }
 
-pub spec fn Processor.accepts(self, word: Word) -> Bool { word.is_valid(@instructions, @stack) }
+pub spec fn Processor.accepts(self, word: Word) -> Bool {
+  word.is_valid(@instructions, @stack, @words)
+}
+
 spec fn Processor.has_next(self) -> Bool { @position + 1 < @instructions.size }
 
 // The first instruction has to be the main program's `begin`, and the limits have to leave room
@@ -313,6 +317,52 @@ inline fn Processor.execute(edit self, instruction: Instruction) -> Int fails Ha
     }
   }
 
+  // A routine's return resumes the read or the write that called it. If its answer is another
+  // routine, that one takes its place.
+  claim if opcode is :leave and was.stack.running().call.purpose is not :call and succeeds {
+    call = was.stack.running().call
+    was.top() is some(answer)
+      and if answer is :routine(link) {
+        @callers() == was.callers()
+          and @enclosing_serial() == link.frame.serial
+          and @stack.running().call.called_from == call.called_from
+          and @stack.running().call.purpose == call.purpose
+          and result == link.target + 1
+      } else {
+        @stack.frames == was.callers()
+          and result == call.called_from + 1
+          and if call.purpose is :read {
+            @words == was.words[..call.start] + [was.value_of(answer)]
+          }
+      }
+  }
+
+  // Every read or write of a routine calls it, inside the frame that it's tied to.
+  claim if was.accessed(instruction) is some(:routine(link)) {
+    height = if opcode is :read | :write { was.words.size - 1 } else { was.words.size }
+    (fails Trap.frame_ended) == not was.stack.is_live(link.frame)
+      and succeeds == (was.stack.is_live(link.frame) and was.can_enter(link.target, height))
+      and if succeeds {
+        @has_called(link.target, was, if opcode is :load | :read { :read } else { :write }, result)
+          and @enclosing_serial() == link.frame.serial
+      }
+  }
+
+  // No answer is ever kept in a routine's place, and a reference is never replaced either.
+  claim every frame in @stack.frames {
+    every place in frame.call.start..frame.call.end {
+      if frame.serial <= was.stack.calls
+          and was.words.get(place) is some(:routine(_) | :reference(_)) {
+        @words[place] == was.words[place]
+      }
+    }
+  }
+
+  // Nothing else starts or ends a frame.
+  claim opcode is :call | :apply | :go_to | :leave
+    or was.accessed(instruction) is some(:routine(_))
+    or @stack == was.stack
+
   match instruction.opcode {
     :halt => fail Halt {}
     :output => @results.push(@pop_integer())
@@ -477,7 +527,10 @@ inline fn Processor.assign(edit self, place: Int) fails Trap {
 
 // Pushes a word that stands for a variable. A parameter that's indirect is passed on as it is.
 inline fn Processor.refer(edit self, place: Int, variable: Link) fails Trap {
-  proved require 0 <= place < @words.size and @accepts(:reference(variable))
+  proved require @stack.is_live(variable.frame)
+  proved require @stack.frames.get(variable.frame.position) is some(frame)
+    and place == frame.call.start + variable.target
+    and place < frame.call.end
 
   word = @fetch(place)
   @push(if word.is_indirect() { word } else { :reference(variable) })
@@ -529,6 +582,9 @@ inline fn Processor.place_of(edit self, reference: Link) -> Int fails Trap {
 
 inline fn Processor.call(edit self, procedure: Int) -> Int fails Trap {
   proved require is_procedure(procedure, @instructions) and @has_next()
+  claim if succeeds {
+    @enclosing_serial() == (old @stack).seen_at(@instructions[procedure].level - 1).serial
+  }
 
   level = @instructions[procedure].level - 1
   if level > @stack.level { fail :no_such_level }

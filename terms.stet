@@ -46,3 +46,26 @@ spec fn Processor.has_variables_from(self, words: [Word]) -> Bool {
     and words.is_prefix_of(@words)
     and every place in words.size..@words.size { @words[place] is :unset }
 }
+
+// Where a machine without registers would find the variable that an instruction names.
+spec fn Processor.named_place(self, instruction: Instruction) -> Int? {
+  call = @stack.seen_at(instruction.level).call
+  place = call.start + instruction.words
+  if instruction.level <= @stack.running().level and place < call.end { place } else { none }
+}
+
+// The word that an instruction starts its read or its write from.
+spec fn Processor.accessed(self, instruction: Instruction) -> Word? {
+  match instruction.opcode {
+    :load | :store => @words.get(try @named_place(instruction))
+    :read | :write => @top()
+    else => none
+  }
+}
+
+// What a word stands for, if it isn't a routine.
+spec fn Processor.value_of(self, word: Word) -> Word {
+  :reference(link) = word else return word
+  frame = @stack.frames.get(link.frame.position) else return :unset
+  @words.get(frame.call.start + link.target) else :unset
+}
