@@ -3,7 +3,8 @@
 // All frames keep their words on one stack. A frame's variables come first, starting with its
 // parameters, and the operands that it's working on lie above them.
 
-import ./frames { Call, Frame, FrameId, FrameStack, Level, Purpose }
+import cost
+import ./frames { Call, Frame, FrameId, FrameStack, Level, Purpose, loaded_only_what_differs }
 import ./instructions { Instruction, is_procedure, is_runnable }
 
 part terms
@@ -363,6 +364,38 @@ inline fn Processor.execute(edit self, instruction: Instruction) -> Int fails Ha
     or was.accessed(instruction) is some(:routine(_))
     or @stack == was.stack
 
+  // Only the registers that differ are loaded, unless this is a return and a call in one.
+  claim (opcode is :leave
+      and was.top() is some(:routine(_))
+      and was.stack.running().call.purpose is not :call)
+    or loaded_only_what_differs(was.stack, @stack)
+
+  // Any other read pushes the value as it is.
+  claim if opcode is :load | :read and succeeds {
+    was.accessed(instruction) is some(word)
+      and if word is not :routine(_) {
+        height = if opcode is :read { was.words.size - 1 } else { was.words.size }
+        @words == was.words[..height] + [was.value_of(word)]
+      }
+  }
+
+  // A plain variable takes one memory cycle at any depth, and a store changes no other.
+  claim if opcode is :load | :store and succeeds {
+    was.named_place(instruction) is some(place)
+      and if not was.words[place].is_indirect() {
+        @work() == was.work() + 1
+          and if opcode is :store {
+            was.top() is some(value)
+              and @words == was.words[..was.words.size - 1].with_item_at(place, value)
+          }
+      }
+  }
+
+  // However a procedure, a routine or a label is passed around, it's never tied to another frame.
+  claim opcode is :procedure | :routine | :label or every word in @words {
+    if word is :procedure(_) | :routine(_) | :label(_) { was.words.has(word) }
+  }
+
   match instruction.opcode {
     :halt => fail Halt {}
     :output => @results.push(@pop_integer())
@@ -453,6 +486,7 @@ inline fn Processor.locate(self, instruction: Instruction) -> Int fails Trap {
   claim succeeds
     == (instruction.level <= @stack.level and call.start + instruction.words < call.end)
   claim if succeeds { result == call.start + instruction.words }
+  claim cost.steps() <= 1
 
   proof @stack.registers_agree(instruction.level)
   if instruction.level > @stack.level { fail :no_such_level }
