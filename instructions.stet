@@ -85,10 +85,17 @@ pub fn decode(code: [u8]) -> Program fails InvalidCode {
     is_runnable(result.instructions) and result.addresses.size == result.instructions.size
   }
 
+  claim if succeeds { is_header_of(result.instructions[0], code) }
+
   end = u32.of(code.size) else fail InvalidCode { address: 1 << 32, defect: :too_long }
   var instructions = List<Instruction>(), addresses = List<u32>(), address = 0
   while address < code.size {
     invariant instructions.size <= address <= code.size
+    invariant if instructions.first() is some(first) {
+      first.opcode is not :begin or is_header_of(first, code)
+    } else {
+      address == 0
+    }
 
     (instruction, size) = decode_one(code[address..]) catch defect {
       fail InvalidCode { address, defect }
@@ -104,6 +111,7 @@ pub fn decode(code: [u8]) -> Program fails InvalidCode {
   }
 
   for position in 0..instructions.size {
+    invariant is_header_of(instructions[0], code)
     invariant every done in 0..position { has_valid_target(instructions[done], instructions) }
 
     if not instructions[position].opcode.fields.has(:target) { continue }
@@ -123,10 +131,17 @@ pub fn decode(code: [u8]) -> Program fails InvalidCode {
 fn decode_one(bytes: [u8]) -> (Instruction, Size) fails Defect {
   require not bytes.is_empty()
   claim if succeeds { 1 <= result.1 <= bytes.size }
+  claim if succeeds and result.0.opcode is :begin { is_header_of(result.0, bytes) }
 
   opcode = opcode_of_byte[bytes[0]] else fail :unknown_opcode
   var instruction = Instruction { opcode }, at: Size = 1
-  for field in opcode.fields {
+  for done, field in opcode.fields {
+    invariant if opcode is :begin {
+      (done == 3 or at == 1 + done)
+        and (done < 2 or bytes.get(2) == instruction.count)
+        and (done < 3 or bytes.le16(3) == instruction.words)
+    }
+
     match field {
       :level => {
         level = bytes.get(at) else fail :truncated
@@ -179,4 +194,9 @@ pub spec fn has_valid_target(instruction: Instruction, all: [Instruction]) -> Bo
 
 pub spec fn is_procedure(position: Int, all: [Instruction]) -> Bool {
   0 <= position < all.size and all[position].opcode is :begin and all[position].level > 0
+}
+
+// A `begin` has the numbers of parameters and other variables that its bytes give.
+spec fn is_header_of(begin: Instruction, bytes: [u8]) -> Bool {
+  bytes.get(2) == begin.count and bytes.le16(3) == begin.words
 }

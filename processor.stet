@@ -87,7 +87,7 @@ type Tally {
 
 pub type Processor {
   pub readonly instructions: List<Instruction>,
-  limits: Limits,
+  pub readonly limits: Limits,
   pub readonly stack: FrameStack,
   pub readonly words: List<Word>,
   // The position of the instruction that runs next, or of the one that halted or trapped.

@@ -55,6 +55,39 @@ pub type Machine { processor: Processor, addresses: List<u32> }
 // Loads a program, and stops before its first instruction.
 pub fn Machine.new(code: [u8], arguments: [Int] = [], limits: Limits = Limits {}) -> Machine
     fails InvalidCode | CannotStart {
+  spec variable_count = arguments.size + (code.le16(3) else 0)
+
+  // Valid code starts exactly when it has all its arguments, and there's room for its variables.
+  claim (fails InvalidCode) == (instructions.decode(code) fails)
+  claim if not (fails InvalidCode) {
+    if code[2] != arguments.size {
+      fails CannotStart.wrong_argument_count
+    } else if variable_count > limits.words or limits.frames < 1 {
+      fails CannotStart.out_of_memory
+    } else {
+      succeeds
+    }
+  }
+
+  // It's ready to run that code from the top, within those limits.
+  claim if succeeds {
+    started = result.processor
+    started.instructions == instructions.decode(code).instructions
+      and started.limits == limits
+      and started.status is :ready
+      and started.position == 1
+  }
+
+  // The main program's first variables are its arguments, in order, and the rest are unset.
+  claim if succeeds {
+    result.processor.stack.frames is [main]
+      and main.call.start == 0
+      and main.call.end == variable_count == result.processor.words.size
+      and every offset, word in result.processor.words {
+        word == if arguments.get(offset) is some(number) { :integer(number) } else { :unset }
+      }
+  }
+
   instructions.Program { instructions: program, addresses } = instructions.decode(code)
   header = program[0]
   if arguments.size != header.count { fail CannotStart.wrong_argument_count }
