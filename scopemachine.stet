@@ -115,18 +115,29 @@ pub fn Machine.cycles(self) -> Cycles { @processor.cycles() }
 
 // Every frame that hasn't ended, from the main program's to the running one. Each called the next.
 pub fn Machine.call_chain(self) -> List<Frame> {
+  claim result.size == @processor.stack.frames.size
+  claim every position, frame in result { @is_copy(frame, position) }
+
   List.filled_by(@processor.stack.frames.size, position => @frame_at(position))
 }
 
 // The frames that the scope registers point to, from level 0 to the running one. Each encloses the
 // next.
 pub fn Machine.scope_chain(self) -> List<Frame> {
+  claim result.size > 0 and result.last()?.serial == @processor.stack.running().serial
+  claim every level, frame in result {
+    @is_copy(frame, @processor.stack.registers[level].frame)
+      and frame.level == level
+      and frame.enclosing == if level == 0 { none } else { result[level - 1].serial }
+  }
+
   stack = @processor.stack
   stack.registers[..=stack.level].map(register => @frame_at(register.frame))
 }
 
 fn Machine.frame_at(self, position: Int) -> Frame {
   proved require 0 <= position < @processor.stack.frames.size
+  claim @is_copy(result, position)
 
   frames = @processor.stack.frames
   frame = frames[position]
@@ -156,4 +167,21 @@ fn Machine.destination_of(self, link: Link) -> Destination {
   proved require link.target < @addresses.size
 
   Destination { address: @addresses[link.target], frame: link.frame.serial }
+}
+
+// A report has the place of the frame at `position` in its chain, and the integers that it holds.
+spec fn Machine.is_copy(self, report: Frame, position: Int) -> Bool {
+  frames = @processor.stack.frames
+  frames.get(position) is some(frame)
+    and report.serial == frame.serial
+    and report.level == frame.level
+    and report.enclosing == (if frame.level == 0 { none } else { frames[frame.enclosing].serial })
+    and report.variables.size == frame.call.end - frame.call.start
+    and every offset, value in report.variables {
+      match @processor.words[frame.call.start + offset] {
+        :unset => value is :unset
+        :integer(number) => value == :integer(number)
+        else => value is not :unset | :integer(_)
+      }
+    }
 }
