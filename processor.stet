@@ -169,6 +169,9 @@ pub fn Processor.new(
 
 pub fn Processor.cycles(self) -> Cycles {
   proved require @counts_fit()
+  claim result.instructions == @counted.instructions
+    and result.instructions + result.memory() == @work()
+  claim result.register_loads == @stack.register_loads
 
   // A register is loaded from its frame's mark, unless the frame is the one that's being entered.
   Cycles {
@@ -186,10 +189,32 @@ pub fn Processor.run(edit self, max_instructions: Size) {
   claim terminates
   claim @counts_fit() and @instructions == old @instructions
   claim 0 <= @counted.instructions - old @counted.instructions <= max_instructions
+  claim @counted.instructions == old @counted.instructions + Processor.execute.calls.size
+
+  // It doesn't stop early, and a halt or a trap is final.
+  claim if @status is :ready {
+    @counted.instructions == old @counted.instructions + max_instructions
+  }
+
+  claim @status == old @status
+    or Processor.execute failed _
+    or (@status == :trapped(:out_of_cycles) and @work() >= work_limit)
+
+  claim if old @status is not :ready { self == old self }
+
+  // Each instruction starts where the last one left off, and nothing else changes the memory.
+  claim before Processor.execute(now, _) {
+    now.status is :ready and now.follows_on(old self, now.position)
+  }
+
+  claim @follows_on(old self, @position)
 
   var left = max_instructions
   while left > 0 and @status is :ready {
-    invariant @counts_fit()
+    invariant @counts_fit() and @follows_on(old self, @position)
+    invariant if @status is :ready {
+      @counted.instructions + left == old @counted.instructions + max_instructions
+    }
 
     cycles = @cycles()
     room = work_limit - cycles.instructions - cycles.memory()
@@ -209,6 +234,8 @@ fn Processor.run_batch(edit self, size: Size) {
   proved require @work() + (size - 1) * max_instruction_work < work_limit
   claim @counts_fit()
   claim 0 <= @counted.instructions - old @counted.instructions <= size
+  claim if @status is :ready { @counted.instructions == old @counted.instructions + size }
+  claim @counted.instructions == old @counted.instructions + Processor.execute.calls.size
 
   // These are locals so that they stay in the host's registers.
   var left = size, next = @position

@@ -101,6 +101,14 @@ pub fn Machine.new(code: [u8], arguments: [Int] = [], limits: Limits = Limits {}
 // Runs until the program halts or traps, which is final. If it has done neither after
 // `max_instructions`, the status is `ready` and another call carries on.
 pub fn Machine.run(edit self, max_instructions: Size) -> Status {
+  // This is one call of `Processor.run`, so that function's claims hold here.
+  claim result == @processor.status and Processor.run.calls.size == 1
+  claim before Processor.run(running, allowed) {
+    running == old @processor and allowed == max_instructions
+  }
+
+  claim last Processor.run(ran, _) returned _ and ran == @processor
+
   @processor.run(max_instructions)
   @processor.status
 }

@@ -69,3 +69,23 @@ spec fn Processor.value_of(self, word: Word) -> Word {
   frame = @stack.frames.get(link.frame.position) else return :unset
   @words.get(frame.call.start + link.target) else :unset
 }
+
+// The processor is as the latest instruction left it, or as it was at `start` if none has run.
+spec fn Processor.follows_on(self, start: Processor, next: Int) -> Bool {
+  (Processor.execute never called and @has_memory_of(start) and next == start.position)
+    or (last Processor.execute(after, _) returned position
+      and @has_memory_of(after)
+      and next == position)
+    or any Processor.execute(after, _) failed stop {
+      @has_memory_of(after)
+        and @position == after.position
+        and @status == match stop {
+          Halt(_) => :halted
+          Trap(trap) => :trapped(trap)
+        }
+    }
+}
+
+spec fn Processor.has_memory_of(self, other: Processor) -> Bool {
+  @stack == other.stack and @words == other.words and @results == other.results
+}
