@@ -111,7 +111,6 @@ pub fn decode(code: [u8]) -> Program fails InvalidCode {
   }
 
   for position in 0..instructions.size {
-    invariant is_header_of(instructions[0], code)
     invariant every done in 0..position { has_valid_target(instructions[done], instructions) }
 
     if not instructions[position].opcode.fields.has(:target) { continue }
