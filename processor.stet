@@ -5,7 +5,7 @@
 
 import cost
 import ./frames { Call, Frame, FrameId, FrameStack, Level, Purpose, loaded_only_what_differs }
-import ./instructions { Instruction, is_procedure, is_runnable }
+import ./instructions { Instruction, Opcode, is_procedure, is_runnable }
 
 part terms
 
@@ -270,6 +270,7 @@ inline fn Processor.execute(edit self, instruction: Instruction) -> Int fails Ha
   claim never panics
   claim if succeeds { 0 <= result < @instructions.size }
   claim @work() < was.work() + max_instruction_work
+  claim (fails Halt) == (opcode is :halt)
 
   // A direct call runs inside the frame that's visible one level out from its procedure.
   claim if opcode is :call {
@@ -361,13 +362,15 @@ inline fn Processor.execute(edit self, instruction: Instruction) -> Int fails Ha
           and result == call.called_from + 1
           and if call.purpose is :read {
             @words == was.words[..call.start] + [was.value_of(answer)]
+          } else {
+            answer is :reference(variable) and @has_assigned(variable, was, call.start)
           }
       }
   }
 
   // Every read or write of a routine calls it, inside the frame that it's tied to.
   claim if was.accessed(instruction) is some(:routine(link)) {
-    height = if opcode is :read | :write { was.words.size - 1 } else { was.words.size }
+    height = was.height_after_access(opcode)
     (fails Trap.frame_ended) == not was.stack.is_live(link.frame)
       and succeeds == (was.stack.is_live(link.frame) and was.can_enter(link.target, height))
       and if succeeds {
@@ -401,8 +404,7 @@ inline fn Processor.execute(edit self, instruction: Instruction) -> Int fails Ha
   claim if opcode is :load | :read and succeeds {
     was.accessed(instruction) is some(word)
       and if word is not :routine(_) {
-        height = if opcode is :read { was.words.size - 1 } else { was.words.size }
-        @words == was.words[..height] + [was.value_of(word)]
+        @words == was.words[..was.height_after_access(opcode)] + [was.value_of(word)]
       }
   }
 
@@ -417,6 +419,15 @@ inline fn Processor.execute(edit self, instruction: Instruction) -> Int fails Ha
           }
       }
   }
+
+  // A write through a reference changes only the variable that it leads to.
+  claim if opcode is :store | :write and was.accessed(instruction) is some(:reference(link)) {
+    fails or @has_assigned(link, was, was.height_after_access(opcode))
+  }
+
+  // Nothing else changes a variable. The claims above cover a jump and a return.
+  claim opcode is :store | :write | :go_to | :leave
+    or was.words[..was.stack.running().call.end].is_prefix_of(@words)
 
   // However a procedure, a routine or a label is passed around, it's never tied to another frame.
   claim opcode is :procedure | :routine | :label or every word in @words {

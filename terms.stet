@@ -1,4 +1,4 @@
-// The terms that the claims on `Processor.execute` use. None of this runs.
+// The terms that the claims on `Processor.execute` and `Processor.run` use. None of this runs.
 part of processor
 
 // The top operand. A variable isn't one, and nor is an operand of the caller's.
@@ -63,11 +63,28 @@ spec fn Processor.accessed(self, instruction: Instruction) -> Word? {
   }
 }
 
+// How many words are on the stack, once an instruction has taken that word.
+spec fn Processor.height_after_access(self, opcode: Opcode) -> Int {
+  if opcode is :read | :write { @words.size - 1 } else { @words.size }
+}
+
+spec fn Processor.referred_place(self, reference: Link) -> Int? {
+  frame = try @stack.frames.get(reference.frame.position)
+  if frame.serial == reference.frame.serial { frame.call.start + reference.target } else { none }
+}
+
+// Of the first `height` words that `was` had, the last has been moved into a reference's variable.
+spec fn Processor.has_assigned(self, reference: Link, was: Processor, height: Int) -> Bool {
+  was.referred_place(reference) is some(place)
+    and place + 1 < height <= was.words.size
+    and @words == was.words[..height - 1].with_item_at(place, was.words[height - 1])
+}
+
 // What a word stands for, if it isn't a routine.
 spec fn Processor.value_of(self, word: Word) -> Word {
   :reference(link) = word else return word
-  frame = @stack.frames.get(link.frame.position) else return :unset
-  @words.get(frame.call.start + link.target) else :unset
+  place = @referred_place(link) else return :unset
+  @words.get(place) else :unset
 }
 
 // The processor is as the latest instruction left it, or as it was at `start` if none has run.

@@ -80,6 +80,16 @@ test "a routine whose enclosing frame has ended traps" {
   expect trap_of(source) == :frame_ended
 }
 
+test "a routine's answer can't belong to the routine's own frame, which has ended by then" {
+  var machine = finished("""
+    begin 0 0 0 | push 1 | routine outer | {each("read", "write")}
+    outer: begin 1 0 1 | push 2 | store 1 0 | {each("routine inner", "reference 1 0")} | leave
+    inner: begin 2 0 0 | halt
+    """)
+
+  expect machine.run(0) == :trapped(:frame_ended) and machine.address() == 19
+}
+
 test "a routine can't be stored" {
   expect trap_of("begin 0 0 1 | routine r | store 0 0 | r: begin 1 0 0") == :wrong_kind
 }
