@@ -18,8 +18,9 @@ test "the counts run out at the same instruction, however the run is cut up" {
 }
 
 test "the instruction that passes the limit is finished, and counted in full" {
-  var processor = worn("begin 0 0 0 | call p | p: begin 1 0 65535 | halt", 1)
+  room = each(1, 2, 65537)
+  var processor = worn("begin 0 0 0 | call p | p: begin 1 0 65535 | halt", room)
   processor.run(9)
   expect processor.status == :trapped(:out_of_cycles) and processor.position == 3
-  expect processor.cycles().memory() == work_limit + 65535
+  expect processor.cycles().memory() == work_limit - room + 65536
 }
