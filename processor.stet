@@ -75,15 +75,16 @@ pub fn Cycles.memory(self) -> Int {
   @variable_reads + @variable_writes + @mark_reads + @mark_writes
 }
 
-// The cycles that the frame stack doesn't count. These aren't Counts, since testing that range
-// would slow the run loop.
-type Tally {
-  instructions: Int = 0,
-  variable_reads: Int = 0,
-  variable_writes: Int = 0,
-  mark_reads: Int = 0,
+// A Count without its upper limit, which would slow the run loop to test.
+type Counter = Int where it >= 0
+
+// The cycles that the frame stack doesn't count.
+data Tally {
+  instructions: Counter = 0,
+  variable_reads: Counter = 0,
+  variable_writes: Counter = 0,
+  mark_reads: Counter = 0,
 }
-  claim @instructions >= 0, @variable_reads >= 0, @variable_writes >= 0, @mark_reads >= 0
 
 pub type Processor {
   pub readonly instructions: List<Instruction>,
@@ -230,7 +231,7 @@ pub fn Processor.run(edit self, max_instructions: Size) {
   }
 }
 
-fn Processor.run_batch(edit self, size: Size) {
+inline fn Processor.run_batch(edit self, size: Size) {
   proved require @work() + (size - 1) * max_instruction_work < work_limit
   claim @counts_fit()
   claim 0 <= @counted.instructions - old @counted.instructions <= size
