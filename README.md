@@ -122,21 +122,56 @@ cycles add up to 2^60, the machine traps with `out_of_cycles`.
 | Loading a scope register, other than a new frame's own | 1 mark read |
 
 ## What's proved
-- After every call, return and outward jump, the scope registers match the chain of frames that
-  enclose the running one, and only the registers that differed were loaded.
-- A level and an offset lead to the variable that following that chain would find, or else trap.
-- A passed procedure or routine is tied to the frame that's visible where it's created, and a call of it
-  runs directly inside that frame. `go_to` resumes in its label's own frame.
-- Calling a passed procedure traps with `frame_ended` exactly when its enclosing frame has ended, and
-  reading or writing a routine traps then too. A frame that has ended never counts as live again.
-- No bytes make the decoder panic or hang. `run` always ends, and counts no more instructions than
-  it was allowed.
+These hold for any code, arguments and limits. Those about instructions are claims on
+`Processor.execute`, and start from the decoded instruction.
 
-The rest is only tested: that each opcode is decoded and sent to the right step, that words are
-stored and passed unchanged, which frame a direct call or a return goes to, arithmetic, references,
-rereading a routine, the memory cycles, the reported chains, the assembler, and that no program
-makes `run` panic. Its indexes are checked at run time. The tests include random and damaged
-programs, which are compared with a plain machine that has no scope registers.
+**No crash or hang**
+- No call of the package panics or runs forever. That covers `Machine.new`, `run`, the reports and
+  the assembler. It assumes that your own memory doesn't run out: the stack stays within `Limits`,
+  but only `max_instructions` limits the results.
+- `run` starts each instruction where the last one left off, and counts it once. It runs exactly as
+  many as it was allowed, unless the program halts or traps first, which is final.
+- Code that the decoder accepts starts exactly when it has all its arguments and its variables fit.
+  The arguments are its first variables, in order, and the rest are unset.
+
+**Scopes**
+- After every call, return and outward jump, the scope registers match the chain of frames that
+  enclose the running one, and only the registers that differed were loaded. A routine that answers
+  with another routine counts as a return and then a call.
+- `call` runs its procedure inside the frame that's visible one level out. `procedure`, `routine`
+  and `label` tie their word to the frame that's visible there, and no other instruction makes or
+  alters such a word.
+- `apply` runs a procedure directly inside the frame that it's tied to. Like `call`, it hands over
+  the arguments unchanged, and succeeds whenever the call is valid and there's room.
+- `leave` resumes the caller just after its call, with the answer. `go_to` resumes in its label's
+  own frame, without that frame's operands.
+- Every read or write of a routine calls it, inside the frame that it's tied to. A parameter that
+  holds a routine or a reference keeps it for as long as its frame lasts.
+- Using a procedure, a routine or a label traps with `frame_ended` exactly when its frame has ended.
+  A frame that has ended never counts as live again.
+
+**Variables**
+- A level and an offset lead to the variable that following the chain would find, or else trap.
+  Finding it takes constant time, by Stet's count of steps, and loading or storing a plain one costs
+  one memory cycle.
+- A read that doesn't trap pushes the value unchanged, and a write that doesn't trap changes just
+  its own variable. Nothing else changes a variable, and no two frames share one.
+- `call_chain` and `scope_chain` report the right frames, with their serials, levels, enclosing
+  frames and integers.
+
+### What's only tested
+- That bytes are decoded to the right instructions, that the right code is refused, and what the
+  assembler writes.
+- Arithmetic, `push`, `drop`, `duplicate`, `output`, jumps within a frame, and that an instruction
+  which doesn't call, return or jump goes on to the next.
+- Which variable `reference` and `index` choose, and that they pass on an indirect parameter.
+- That a valid read or write of a variable, or a routine's return, doesn't trap. Also which trap is
+  reported and at what address, apart from `frame_ended` above.
+- The other memory cycles, and the addresses and other words in a reported frame.
+
+The tests include random and damaged programs with random arguments, which are compared with a plain
+machine that has no scope registers. Refusing 4 GB of code as `too_long` has no test. Some indexes
+and sums are still checked at run time, but those checks are proved never to fail.
 
 ## Speed
 Reaching a variable reads one register, and an outward jump takes no longer for ending more frames.

@@ -57,7 +57,7 @@ pub type Count = Int where 0 <= it < 1 << 61
 // count can overflow. That takes decades.
 pub const work_limit = 1 << 60
 
-// The most work is a call that writes the largest frame.
+// More than any instruction does. The most is a call that writes the largest frame.
 pub const max_instruction_work = 1 << 17
 
 // The work that a program has done. A memory cycle reads or writes one variable, or one frame's
