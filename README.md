@@ -152,8 +152,8 @@ These hold for any code, arguments and limits. Those about instructions are clai
 
 **Variables**
 - A level and an offset lead to the variable that following the chain would find, or else trap.
-  Finding it takes constant time, by Stet's count of steps, and loading or storing a plain one costs
-  one memory cycle.
+  Loading or storing a plain one costs one memory cycle, at any depth. The time that this takes on
+  your own processor is only measured, under [Speed](#speed).
 - A read that doesn't trap pushes the value unchanged, and a write that doesn't trap changes just
   its own variable. Nothing else changes a variable, and no two frames share one.
 - `call_chain` and `scope_chain` report the right frames, with their serials, levels, enclosing

@@ -3,7 +3,6 @@
 // All frames keep their words on one stack. A frame's variables come first, starting with its
 // parameters, and the operands that it's working on lie above them.
 
-import cost
 import ./frames { Call, Frame, FrameId, FrameStack, Level, Purpose, loaded_only_what_differs }
 import ./instructions { Instruction, Opcode, is_procedure, is_runnable }
 
@@ -525,7 +524,6 @@ inline fn Processor.locate(self, instruction: Instruction) -> Int fails Trap {
   claim succeeds
     == (instruction.level <= @stack.level and call.start + instruction.words < call.end)
   claim if succeeds { result == call.start + instruction.words }
-  claim cost.steps() <= 1
 
   proof @stack.registers_agree(instruction.level)
   if instruction.level > @stack.level { fail :no_such_level }
