@@ -240,6 +240,7 @@ inline fn Processor.run_batch(edit self, size: Size) {
   // These are locals so that they stay in the host's registers.
   var left = size, next = @position
   while left > 0 {
+    // Running never leaves the code. The instructions themselves aren't counted until the end.
     invariant 0 <= next < @instructions.size
     invariant @work() <= (old self).work() + (size - left) * (max_instruction_work - 1)
 
