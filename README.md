@@ -150,7 +150,8 @@ These hold for any code, arguments and limits. Those about instructions are clai
 - Every read or write of a routine calls it, inside the frame that it's tied to. A parameter that
   holds a routine or a reference keeps it for as long as its frame lasts.
 - Using a procedure, a routine or a label traps with `frame_ended` exactly when its frame has ended.
-  A frame that has ended never counts as live again.
+  For a routine that's another's answer, it's only proved that some trap follows then. A frame that
+  has ended never counts as live again.
 
 **Variables**
 - A level and an offset lead to the variable that following the chain would find, or else trap.
