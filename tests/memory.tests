@@ -16,3 +16,14 @@ test "a line that repeats a name for many numbers is refused without writing the
     mistake: :wrong_operand_count(1),
   }
 }
+
+// Each way to start a line, followed by many of each thing that can come next.
+fn each_long_passage() -> Text {
+  start = each("a =", "a:", "push", "; ")
+  start + each(" 1", " a", "a", "\n", "\nhalt", "\npush a").repeat(1000)
+}
+
+test "whatever a text repeats, the assembler's memory is in proportion to its size" {
+  source = "{each_long_passage()}\n{each_long_passage()}"
+  _ = assemble_within_memory(source) catch InvalidLine(_) {}
+}
