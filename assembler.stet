@@ -101,16 +101,18 @@ fn is_name(word: Str) -> Bool {
 fn parse_number(word: Str) -> Int fails Mistake { word.to_int() else fail :not_a_number(word) }
 
 fn encode(edit code: List<u8>, statement: Statement, names: Names) fails Mistake {
+  fields = statement.opcode.fields
   var numbers = List<Int>()
   for word in statement.operands {
     if is_name(word) {
-      numbers.extend(names.get(word) else fail :unknown_name(word))
+      // A name can stand for any amount of numbers, and one too many is enough to refuse the line.
+      named = names.get(word) else fail :unknown_name(word)
+      numbers.extend(named.first_items(fields.size + 1))
     } else {
       numbers.push(parse_number(word))
     }
   }
 
-  fields = statement.opcode.fields
   if numbers.size != fields.size { fail :wrong_operand_count(fields.size) }
 
   code.push(statement.opcode.byte)

@@ -42,6 +42,9 @@ test complaint {
   "push 9223372036854775808" => "line 1: 9223372036854775808 isn't a 64-bit integer"
   "load 1"                   => "line 1: this instruction takes 2 numbers"
   "halt 1"                   => "line 1: this instruction takes 0 numbers"
+  "a = 1\nhalt a"            => "line 2: this instruction takes 0 numbers"
+  "a = 0 1 2\nbegin a"       => "none"
+  "a = 0 1 2 3\nbegin a"     => "line 2: this instruction takes 3 numbers"
   "load 31 65535"            => "none"
   "load 32 0"                => "line 1: 32 is out of range"
   "load 0 65536"             => "line 1: 65536 is out of range"
