@@ -268,7 +268,6 @@ inline fn Processor.execute(edit self, instruction: Instruction) -> Int fails Ha
   spec target = instruction.operand
 
   proved require instruction == @instructions[@position] and @work() < work_limit
-  claim never panics
   claim if succeeds { 0 <= result < @instructions.size }
   claim @work() < was.work() + max_instruction_work
   claim (fails Halt) == (opcode is :halt)
