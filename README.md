@@ -129,8 +129,7 @@ These hold for any code, arguments and limits. Those about instructions are clai
 - No call of the package panics or runs forever. That covers `Machine.new`, `run`, the reports and
   the assembler. It assumes that your own memory doesn't run out: the stack stays within `Limits`,
   but only `max_instructions` limits the results. To rely on this in your own proofs, put
-  `claim never panics` on the function that calls the package. A `must not panic` line in your file
-  is refused for those calls.
+  `must not panic` in the file that calls the package, as slow/caller.sh does.
 - `run` starts each instruction where the last one left off, and counts it once. It runs exactly as
   many as it was allowed, unless the program halts or traps first, which is final.
 - Code that the decoder accepts starts exactly when it has all its arguments and its variables fit.

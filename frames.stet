@@ -58,7 +58,7 @@ pub fn FrameStack.new(call: Call) -> FrameStack {
 // Identifies the frame that the running code sees at a level.
 pub fn FrameStack.visible(self, level: Level) -> FrameId {
   require level <= @level
-  claim @is_live(result) and @frames[result.position] == @seen_at(level)
+  claim @has(result) and @frames[result.position] == @seen_at(level)
 
   proof @registers_agree(level)
   position = @registers[level].frame
@@ -66,6 +66,8 @@ pub fn FrameStack.visible(self, level: Level) -> FrameId {
 }
 
 pub fn FrameStack.is_live(self, id: FrameId) -> Bool {
+  claim result == @has(id)
+
   // A frame that has ended never passes for live, and a live one never passes for ended.
   claim if result { @frames.any(frame => frame.serial == id.serial) }
   claim every position, frame in @frames {
@@ -190,6 +192,12 @@ pub spec fn describes(register: Register, level: Int, frames: [Frame]) -> Bool {
     and frame.level == level
     and frame.call.start == register.start
     and frame.call.end == register.end
+}
+
+// Claims say this in place of `is_live`. One that calls code only holds if that code returns, so a
+// caller's `must not panic` couldn't rest on it.
+pub spec fn FrameStack.has(self, id: FrameId) -> Bool {
+  id.position < @frames.size and @frames[id.position].serial == id.serial
 }
 
 pub spec fn FrameStack.running(self) -> Frame { @frames[@frames.size - 1] }

@@ -121,14 +121,14 @@ spec fn Word.is_valid(self, instructions: [Instruction], stack: FrameStack, word
     :unset | :integer(_) => true
     :label(link) => link.target < instructions.size
     :reference(link) => link.frame.serial <= stack.calls
-      and if stack.is_live(link.frame) {
+      and if stack.has(link.frame) {
         call = stack.frames[link.frame.position].call
         place = call.start + link.target
         place < call.end and words.get(place) is not some(:reference(_) | :routine(_))
       }
     :procedure(link) | :routine(link) => is_procedure(link.target, instructions)
       and link.frame.serial <= stack.calls
-      and if stack.is_live(link.frame) {
+      and if stack.has(link.frame) {
         stack.frames[link.frame.position].level + 1 == instructions[link.target].level
       }
   }
@@ -143,7 +143,12 @@ spec fn Processor.work(self) -> Int {
     + @stack.register_loads
 }
 
-pub spec fn Processor.counts_fit(self) -> Bool { @work() < work_limit + max_instruction_work }
+pub spec fn Processor.counts_fit(self) -> Bool { @counts_fit_after(0) }
+
+// For a helper that may count some cycles of its own, and then call another that counts.
+spec fn Processor.counts_fit_after(self, cycles: Int) -> Bool {
+  @work() + cycles < work_limit + max_instruction_work
+}
 
 pub spec fn Processor.accepts(self, word: Word) -> Bool {
   word.is_valid(@instructions, @stack, @words)
@@ -293,7 +298,7 @@ inline fn Processor.execute(edit self, instruction: Instruction) -> Int fails Ha
             | (:label, some(:label(link)))
           and @words[..@words.size - 1] == was.words
           and link.target == target
-          and @stack.is_live(link.frame)
+          and @stack.has(link.frame)
           and link.frame.serial == was.stack.seen_at(level).serial
       }
   }
@@ -301,9 +306,9 @@ inline fn Processor.execute(edit self, instruction: Instruction) -> Int fails Ha
   // A passed procedure runs inside the frame that it's tied to, or traps if that has ended.
   claim if opcode is :apply {
     if was.top() is some(:procedure(link)) {
-      (fails Trap.frame_ended) == not was.stack.is_live(link.frame)
+      (fails Trap.frame_ended) == not was.stack.has(link.frame)
         and succeeds
-          == (was.stack.is_live(link.frame)
+          == (was.stack.has(link.frame)
             and was.instructions[link.target].count == instruction.count
             and was.can_enter(link.target, was.words.size - 1))
         and if succeeds {
@@ -319,7 +324,7 @@ inline fn Processor.execute(edit self, instruction: Instruction) -> Int fails Ha
   // An outward jump resumes in its label's frame, or traps if that has ended.
   claim if opcode is :go_to {
     if was.top() is some(:label(link)) {
-      if was.stack.is_live(link.frame) {
+      if was.stack.has(link.frame) {
         succeeds
           and result == link.target
           and @stack.frames.is_prefix_of(was.stack.frames)
@@ -371,8 +376,8 @@ inline fn Processor.execute(edit self, instruction: Instruction) -> Int fails Ha
   // Every read or write of a routine calls it, inside the frame that it's tied to.
   claim if was.accessed(instruction) is some(:routine(link)) {
     height = was.height_after_access(opcode)
-    (fails Trap.frame_ended) == not was.stack.is_live(link.frame)
-      and succeeds == (was.stack.is_live(link.frame) and was.can_enter(link.target, height))
+    (fails Trap.frame_ended) == not was.stack.has(link.frame)
+      and succeeds == (was.stack.has(link.frame) and was.can_enter(link.target, height))
       and if succeeds {
         @has_called(link.target, was, if opcode is :load | :read { :read } else { :write }, result)
           and @enclosing_serial() == link.frame.serial
@@ -534,7 +539,7 @@ inline fn Processor.locate(self, instruction: Instruction) -> Int fails Trap {
 }
 
 inline fn Processor.load(edit self, place: Int) -> Int fails Trap {
-  proved require 0 <= place < @words.size and @has_next()
+  proved require 0 <= place < @words.size and @has_next() and @counts_fit_after(2)
 
   word = @fetch(place)
   :integer(number) = word else return @read(word)
@@ -543,7 +548,7 @@ inline fn Processor.load(edit self, place: Int) -> Int fails Trap {
 }
 
 inline fn Processor.store(edit self, place: Int) -> Int fails Trap {
-  proved require 0 <= place < @words.size and @has_next()
+  proved require 0 <= place < @stack.running().call.end and @has_next() and @counts_fit_after(2)
 
   if @words[place].is_indirect() { return @write(@fetch(place)) }
   @assign(place)
@@ -552,9 +557,9 @@ inline fn Processor.store(edit self, place: Int) -> Int fails Trap {
 
 // Pushes the value that a word stands for. If it's a routine, `leave` brings its answer back here.
 inline fn Processor.read(edit self, word: Word) -> Int fails Trap {
-  proved require @accepts(word) and @has_next()
+  proved require @accepts(word) and @has_next() and @counts_fit_after(1)
   claim if word is :routine(link) and succeeds { @has_entered(link, old @stack, result) }
-  claim if word is :routine(link) and not (old @stack).is_live(link.frame) { fails :frame_ended }
+  claim if word is :routine(link) and not (old @stack).has(link.frame) { fails :frame_ended }
 
   if word is :routine(link) { return @enter(link.target, @follow(link), :read) }
   value = if word is :reference(link) { @fetch(@place_of(link)) } else { word }
@@ -566,9 +571,9 @@ inline fn Processor.read(edit self, word: Word) -> Int fails Trap {
 // Pops a value into the variable that a word stands for. While a routine finds that variable, the
 // value waits among the operands.
 inline fn Processor.write(edit self, word: Word) -> Int fails Trap {
-  proved require @accepts(word) and @has_next()
+  proved require @accepts(word) and @has_next() and @counts_fit_after(1)
   claim if word is :routine(link) and succeeds { @has_entered(link, old @stack, result) }
-  claim if word is :routine(link) and not (old @stack).is_live(link.frame) { fails :frame_ended }
+  claim if word is :routine(link) and not (old @stack).has(link.frame) { fails :frame_ended }
 
   if word is :routine(link) { return @enter(link.target, @follow(link), :write) }
   :reference(link) = word else fail :not_a_variable
@@ -577,11 +582,15 @@ inline fn Processor.write(edit self, word: Word) -> Int fails Trap {
 }
 
 inline fn Processor.fetch(edit self, place: Int) -> Word {
+  proved require 0 <= place < @words.size and @counts_fit()
+
   @counted.variable_reads += 1
   @words[place]
 }
 
 inline fn Processor.assign(edit self, place: Int) fails Trap {
+  proved require 0 <= place < @stack.running().call.end and @counts_fit()
+
   // An integer has its own arm, since the host stalls if it copies a whole word that was just
   // written in parts.
   value = @pop()
@@ -598,16 +607,19 @@ inline fn Processor.assign(edit self, place: Int) fails Trap {
 
 // Pushes a word that stands for a variable. A parameter that's indirect is passed on as it is.
 inline fn Processor.refer(edit self, place: Int, variable: Link) fails Trap {
-  proved require @stack.is_live(variable.frame)
+  proved require @stack.has(variable.frame)
   proved require @stack.frames.get(variable.frame.position) is some(frame)
     and place == frame.call.start + variable.target
     and place < frame.call.end
+  proved require @counts_fit()
 
   word = @fetch(place)
   @push(if word.is_indirect() { word } else { :reference(variable) })
 }
 
 inline fn Processor.index(edit self) fails Trap {
+  proved require @counts_fit_after(1)
+
   distance = @pop_integer()
   :reference(link) = @pop() else fail :wrong_kind
   call = @stack.frames[@follow(link)].call
@@ -627,10 +639,11 @@ inline fn Processor.link(self, level: Level, target: Int) -> Link fails Trap {
 inline fn Processor.close_over(self, procedure: Int) -> Link fails Trap {
   spec level = @instructions[procedure].level - 1
 
+  proved require is_procedure(procedure, @instructions)
   claim succeeds == (level <= @stack.level)
   claim if succeeds {
     result.target == procedure
-      and @stack.is_live(result.frame)
+      and @stack.has(result.frame)
       and result.frame.serial == @stack.seen_at(level).serial
   }
 
@@ -639,12 +652,16 @@ inline fn Processor.close_over(self, procedure: Int) -> Link fails Trap {
 
 // Returns the position of a link's frame.
 inline fn Processor.follow(edit self, link: Link) -> u32 fails Trap {
+  proved require @counts_fit()
+
   @counted.mark_reads += 1
   if not @stack.is_live(link.frame) { fail :frame_ended }
   link.frame.position
 }
 
 inline fn Processor.place_of(edit self, reference: Link) -> Int fails Trap {
+  proved require @counts_fit()
+
   position = @follow(reference)
   Int(@stack.frames[position].call.start) + reference.target
 }
@@ -652,7 +669,7 @@ inline fn Processor.place_of(edit self, reference: Link) -> Int fails Trap {
 // Calls, returns and outward jumps
 
 inline fn Processor.call(edit self, procedure: Int) -> Int fails Trap {
-  proved require is_procedure(procedure, @instructions) and @has_next()
+  proved require is_procedure(procedure, @instructions) and @has_next() and @counts_fit()
   claim if succeeds {
     @enclosing_serial() == (old @stack).seen_at(@instructions[procedure].level - 1).serial
   }
@@ -664,13 +681,13 @@ inline fn Processor.call(edit self, procedure: Int) -> Int fails Trap {
 }
 
 inline fn Processor.apply(edit self, argument_count: u8) -> Int fails Trap {
-  proved require @has_next()
+  proved require @has_next() and @counts_fit_after(1)
   claim if succeeds {
     (old @words).last() is some(:procedure(link)) and @has_entered(link, old @stack, result)
   }
 
   claim if (old self).operand_count() > 0 and (old @words).last() is some(:procedure(link)) {
-    (fails :frame_ended) == not (old @stack).is_live(link.frame)
+    (fails :frame_ended) == not (old @stack).has(link.frame)
   }
 
   :procedure(link) = @pop() else fail :wrong_kind
@@ -685,6 +702,7 @@ inline fn Processor.enter(edit self, procedure: Int, enclosing: u32, purpose: Pu
   proved require is_procedure(procedure, @instructions) and @has_next()
   proved require @stack.frames.get(enclosing) is some(frame)
     and frame.level + 1 == @instructions[procedure].level
+  proved require @counts_fit()
 
   header = @instructions[procedure]
   if @operand_count() < header.count { fail :missing_operand }
@@ -708,6 +726,8 @@ inline fn Processor.enter(edit self, procedure: Int, enclosing: u32, purpose: Pu
 }
 
 inline fn Processor.leave(edit self) -> Int fails Trap {
+  proved require @counts_fit_after(1 + frames.register_count)
+
   running = @stack.frames.size - 1
   if running == 0 { fail :no_caller }
 
@@ -731,6 +751,7 @@ inline fn Processor.leave(edit self) -> Int fails Trap {
 
 // The label's frame loses its operands too, since the expression that they were for is abandoned.
 inline fn Processor.go_to(edit self) -> Int fails Trap {
+  proved require @counts_fit()
   claim if succeeds {
     (old @words).last() is some(:label(link))
       and result == link.target
