@@ -157,7 +157,9 @@ These hold for any code, arguments and limits. Those about instructions are clai
   Loading or storing a plain one costs one memory cycle, at any depth. The time that this takes on
   your own processor is only measured, under [Speed](#speed).
 - A read that doesn't trap pushes the value unchanged, and a write that doesn't trap changes just
-  its own variable. Nothing else changes a variable, and no two frames share one.
+  its own variable. Nothing else changes a variable, even by trapping or by calling a routine, and
+  no two frames share one.
+- `output` adds its integer to the results, and nothing else changes them.
 - `call_chain` and `scope_chain` report the right frames, with their serials, levels, enclosing
   frames and integers.
 

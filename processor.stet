@@ -192,7 +192,7 @@ pub fn Processor.cycles(self) -> Cycles {
 pub fn Processor.run(edit self, max_instructions: Size) {
   proved require @counts_fit()
   claim terminates
-  claim @counts_fit() and @instructions == old @instructions
+  claim @counts_fit() and @instructions == old @instructions and @limits == old @limits
   claim 0 <= @counted.instructions - old @counted.instructions <= max_instructions
   claim @counted.instructions == old @counted.instructions + Processor.execute.calls.size
 
@@ -361,6 +361,8 @@ inline fn Processor.execute(edit self, instruction: Instruction) -> Int fails Ha
           and @enclosing_serial() == link.frame.serial
           and @stack.running().call.called_from == call.called_from
           and @stack.running().call.purpose == call.purpose
+          and @stack.running().call.procedure == link.target
+          and @has_variables_from(was.words[..call.start])
           and result == link.target + 1
       } else {
         @stack.frames == was.callers()
@@ -381,6 +383,7 @@ inline fn Processor.execute(edit self, instruction: Instruction) -> Int fails Ha
       and if succeeds {
         @has_called(link.target, was, if opcode is :load | :read { :read } else { :write }, result)
           and @enclosing_serial() == link.frame.serial
+          and @has_variables_from(was.words[..height])
       }
   }
 
@@ -433,6 +436,16 @@ inline fn Processor.execute(edit self, instruction: Instruction) -> Int fails Ha
   // Nothing else changes a variable. The claims above cover a jump and a return.
   claim opcode is :store | :write | :go_to | :leave
     or was.words[..was.stack.running().call.end].is_prefix_of(@words)
+
+  // Nor does an instruction that traps.
+  claim if fails { was.words[..@stack.running().call.end].is_prefix_of(@words) }
+
+  // Each integer that's output is added to the results, and none is ever lost.
+  claim if opcode is :output and was.top() is some(:integer(number)) {
+    succeeds and @results == was.results + [number]
+  } else {
+    @results == was.results
+  }
 
   // However a procedure, a routine or a label is passed around, it's never tied to another frame.
   claim opcode is :procedure | :routine | :label or every word in @words {

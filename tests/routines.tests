@@ -49,6 +49,16 @@ test "a routine that answers with another routine is read and written through bo
   expect results_of(source) == [5, 5]
 }
 
+test "an expression keeps its operands while one routine answers with another" {
+  source = """
+    begin 0 0 0 | push 40 | routine first | read | add | output | halt
+    first: begin 1 0 0 | push 9 | routine second | leave
+    second: begin 1 0 0 | push 2 | leave
+    """
+
+  expect results_of(source) == [42]
+}
+
 test "assigning to an expression traps at the assignment" {
   var machine = finished("""
     begin 0 0 0 | routine three | call set
