@@ -137,8 +137,9 @@ These hold for any code, arguments and limits. Those about instructions are clai
 
 **Scopes**
 - After every call, return and outward jump, the scope registers match the chain of frames that
-  enclose the running one, and only the registers that differed were loaded. A routine that answers
-  with another routine counts as a return and then a call.
+  enclose the running one, and only the registers that differed were loaded. A register above the
+  running level counts as empty, so it always differs. A routine that answers with another routine
+  counts as a return and then a call.
 - `call` runs its procedure inside the frame that's visible one level out. `procedure`, `routine`
   and `label` tie their word to the frame that's visible there, and no other instruction makes or
   alters such a word.
@@ -148,9 +149,9 @@ These hold for any code, arguments and limits. Those about instructions are clai
   own frame, without that frame's operands.
 - Every read or write of a routine calls it, inside the frame that it's tied to. A parameter that
   holds a routine or a reference keeps it for as long as its frame lasts.
-- Using a procedure, a routine or a label traps with `frame_ended` exactly when its frame has ended.
-  For a routine that's another's answer, it's only proved that some trap follows then. A frame that
-  has ended never counts as live again.
+- Calling a procedure, jumping to a label, or reading or writing through a routine or a reference
+  traps with `frame_ended` exactly when its frame has ended. That goes for a routine's answer too.
+  A frame that has ended never counts as live again.
 
 **Variables**
 - A level and an offset lead to the variable that following the chain would find, or else trap.

@@ -375,6 +375,15 @@ inline fn Processor.execute(edit self, instruction: Instruction) -> Int fails Ha
       }
   }
 
+  // An indirect answer traps exactly when its frame has ended, as the routine's own has by then.
+  claim if opcode is :leave
+      and was.stack.frames.size > 1
+      and was.stack.running().call.purpose is not :call
+      and was.top() is some(:routine(link) | :reference(link)) {
+    (fails Trap.frame_ended)
+      == (not was.stack.has(link.frame) or link.frame.serial == was.stack.running().serial)
+  }
+
   // Every read or write of a routine calls it, inside the frame that it's tied to.
   claim if was.accessed(instruction) is some(:routine(link)) {
     height = was.height_after_access(opcode)
@@ -408,6 +417,14 @@ inline fn Processor.execute(edit self, instruction: Instruction) -> Int fails Ha
       and was.stack.running().call.purpose is not :call)
     or loaded_only_what_differs(was.stack, @stack)
 
+  // Then it's just one of each, and their own claims say the same.
+  claim FrameStack.unwind_to.calls.size <= 1 and FrameStack.enter.calls.size <= 1
+
+  // A frame is either as it was, or has a serial that none has had, so one that has ended stays so.
+  claim @stack.calls >= was.stack.calls and every position, frame in @stack.frames {
+    frame.serial > was.stack.calls or was.stack.frames.get(position) == frame
+  }
+
   // Any other read pushes the value as it is.
   claim if opcode is :load | :read and succeeds {
     was.accessed(instruction) is some(word)
@@ -431,6 +448,11 @@ inline fn Processor.execute(edit self, instruction: Instruction) -> Int fails Ha
   // A write through a reference changes only the variable that it leads to.
   claim if opcode is :store | :write and was.accessed(instruction) is some(:reference(link)) {
     fails or @has_assigned(link, was, was.height_after_access(opcode))
+  }
+
+  // A reference traps exactly when its frame has ended, so it never reaches a newer one's variable.
+  claim if was.accessed(instruction) is some(:reference(link)) {
+    (fails Trap.frame_ended) == not was.stack.has(link.frame)
   }
 
   // Nothing else changes a variable. The claims above cover a jump and a return.
