@@ -160,6 +160,9 @@ These hold for any code, arguments and limits. Those about instructions are clai
 - A read that doesn't trap pushes the value unchanged, and a write that doesn't trap changes just
   its own variable. Nothing else changes a variable, even by trapping or by calling a routine, and
   no two frames share one.
+- Unless it calls a routine, a read or a write traps only if it's invalid or there's no room.
+- `reference` chooses the variable that `load` would, and `index` the one that's n further on in the
+  same frame. Both pass on an indirect parameter, and succeed whenever they're valid and there's room.
 - `output` adds its integer to the results, and nothing else changes them.
 - `call_chain` and `scope_chain` report the right frames, with their serials, levels, enclosing
   frames and integers.
@@ -167,11 +170,10 @@ These hold for any code, arguments and limits. Those about instructions are clai
 ### What's only tested
 - That bytes are decoded to the right instructions, that the right code is refused, and what the
   assembler writes.
-- Arithmetic, `push`, `drop`, `duplicate`, `output`, jumps within a frame, and that an instruction
-  which doesn't call, return or jump goes on to the next.
-- Which variable `reference` and `index` choose, and that they pass on an indirect parameter.
-- That a valid read or write of a variable, or a routine's return, doesn't trap. Also which trap is
-  reported and at what address, apart from `frame_ended` above.
+- Arithmetic, `push`, `drop`, `duplicate`, jumps within a frame, and that an instruction which
+  doesn't call, return or jump goes on to the next.
+- That a routine's return doesn't trap when it's valid. Also which trap is reported and at what
+  address, apart from `frame_ended` above.
 - The other memory cycles, and the addresses and other words in a reported frame.
 
 The tests include random and damaged programs with random arguments, which are compared with a plain

@@ -433,6 +433,37 @@ inline fn Processor.execute(edit self, instruction: Instruction) -> Int fails Ha
       }
   }
 
+  // Unless it calls a routine, a read or a write succeeds exactly when it's valid.
+  claim if was.accessed(instruction) is some(word) and word is not :routine(_) {
+    height = was.height_after_access(opcode)
+    succeeds
+      == if opcode is :load | :read {
+        was.value_of(word) is not :unset and height < was.limits.words
+      } else {
+        (if word is :reference(link) { was.stack.has(link.frame) } else { opcode is :store })
+          and height > was.stack.running().call.end
+          and was.words[height - 1] is not :reference(_) | :routine(_)
+      }
+  }
+
+  // `reference` chooses the variable that `load` would.
+  claim if opcode is :reference {
+    if was.named_place(instruction) is some(place) and was.words.size < was.limits.words {
+      succeeds and @has_referred_to(place, was.words)
+    } else {
+      fails
+    }
+  }
+
+  // `index` moves along the variables of one frame, and never leaves them.
+  claim if opcode is :index {
+    if was.indexed_place() is some(place) {
+      succeeds and @has_referred_to(place, was.words[..was.words.size - 2])
+    } else {
+      fails
+    }
+  }
+
   // A plain variable takes one memory cycle at any depth, and a store changes no other.
   claim if opcode is :load | :store and succeeds {
     was.named_place(instruction) is some(place)

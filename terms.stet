@@ -73,6 +73,27 @@ spec fn Processor.referred_place(self, reference: Link) -> Int? {
   if frame.serial == reference.frame.serial { frame.call.start + reference.target } else { none }
 }
 
+// The variable that the top two operands choose, if they're a reference and a distance.
+spec fn Processor.indexed_place(self) -> Int? {
+  :integer(distance) = try @top() else return none
+  if @words.size - 2 < @stack.running().call.end { return none }
+  :reference(link) = @words[@words.size - 2] else return none
+  place = (try @referred_place(link)) + distance
+  call = @stack.frames[link.frame.position].call
+  if call.start <= place < call.end { place } else { none }
+}
+
+// One word has been pushed onto `words`, and it stands for the variable at `place`.
+spec fn Processor.has_referred_to(self, place: Int, words: [Word]) -> Bool {
+  @top() is some(pushed)
+    and @words == words + [pushed]
+    and if words.get(place) is some(:reference(_) | :routine(_)) {
+      pushed == words[place]
+    } else {
+      pushed is :reference(link) and @referred_place(link) == place
+    }
+}
+
 // Of the first `height` words that `was` had, the last has been moved into a reference's variable.
 spec fn Processor.has_assigned(self, reference: Link, was: Processor, height: Int) -> Bool {
   was.referred_place(reference) is some(place)

@@ -31,6 +31,21 @@ test "consecutive variables serve as an array" {
   expect results_of(source) == [6, 6]
 }
 
+test "each way to reach a variable works far into the largest frame" {
+  offset = each(255, 256, 0x1234, 65535)
+  source = """
+    begin 0 255 65535
+      push 5 | store 0 {offset} | reference 0 {offset} | read | output
+      push 6 | reference 0 0 | push {offset} | index | write | load 0 {offset} | output
+      push 7 | reference 0 {offset} | push {65789 - offset} | index | write | halt
+    """
+
+  machine = finished(source, List.filled(255, 0))
+  variables = machine.call_chain()[0].variables
+  expect machine.results() == [5, 6]
+  expect variables[offset] == :integer(6) and variables.last() == :integer(7)
+}
+
 test "an index can't leave its frame" {
   distance = each(Int.min_value(), -2, -1, 1, 2, Int.max_value())
   source = "begin 0 0 1 | call p | p: begin 1 0 3 | reference 1 1 | push {distance} | index | halt"
