@@ -103,6 +103,9 @@ An **instruction** is an opcode byte and then its fields, which are little-endia
 | 44 | `apply count` | Pops a procedure, and calls it with that many arguments. |
 | 45 | `routine address` | Like `procedure`, for one without parameters that each read or write will call. |
 
+All the code is checked before any runs. An `address` has to be the start of an instruction. For
+`call`, `procedure` and `routine` that's a `begin` at level 1 or deeper.
+
 A routine's answer is read or written in its turn. So one that stands for `a[i]` answers with a
 reference, and writing to one that answers with a plain value traps. `trap.message` explains each
 trap, and processor.stet lists them.
@@ -177,7 +180,7 @@ These hold for any code, arguments and limits. Those about instructions are clai
 - The other memory cycles, and the addresses and other words in a reported frame.
 
 The tests include random and damaged programs with random arguments, which are compared with a plain
-machine that has no scope registers. Refusing 4 GB of code as `too_long` has no test. Some indexes
+machine that has no scope registers, and with a plain check of which code to refuse. Some indexes
 and sums are still checked at run time, but those checks are proved never to fail.
 
 ## Speed

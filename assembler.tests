@@ -49,5 +49,8 @@ test complaint {
   "load 32 0"                => "line 1: 32 is out of range"
   "load 0 65536"             => "line 1: 65536 is out of range"
   "begin 0 256 0"            => "line 1: 256 is out of range"
+  "load -1 0"                => "line 1: -1 is out of range"
+  "jump 4294967295"          => "none"
+  "jump 4294967296"          => "line 1: 4294967296 is out of range"
   "jump -1"                  => "line 1: -1 is out of range"
 }

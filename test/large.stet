@@ -1,5 +1,5 @@
-// Runs programs that fill the default memory, and one with a million instructions.
-import scopemachine { Limits, Machine, Status }
+// Runs programs that fill the default memory, one with a million instructions, and 4 GB of code.
+import scopemachine { InvalidCode, Limits, Machine, Status }
 import scopemachine/assembler { assemble }
 
 const man_or_boy: Str = embed "../demo/man_or_boy.asm"
@@ -46,10 +46,20 @@ fn a_long_program_runs() {
   check("sum", run_until(:halted, "{source} | output | halt").results()[0], 333_333)
 }
 
+// The zeros are never read, so the host needn't give them any memory.
+fn code_past_the_last_address_is_refused() {
+  _ = Machine.new(List.filled(1 << 32, u8(0))) catch InvalidCode { defect: :too_long, .. } {
+    return
+  }
+
+  panic("4 GB of code was accepted")
+}
+
 fn main() {
   endless_recursion_traps()
   the_largest_frames_fill_memory()
   one_jump_leaves_the_deepest_stack()
   a_long_program_runs()
+  code_past_the_last_address_is_refused()
   check("man or boy", run_until(:halted, man_or_boy, [20]).results()[0], -175_416)
 }
