@@ -58,7 +58,8 @@ That prints `halted with [41, 42] in 17 memory cycles`.
 | `assembler.assemble(text)` | Turns text like the above into bytes, or fails with `InvalidLine` |
 
 `Limits` is the size of the machine's memory: by default 2^24 words and 2^22 frames. Yours is only
-taken as the stack grows, up to about 450 MB with those limits, and 8 bytes for each result.
+taken as the stack grows, up to about 450 MB with those limits, and 8 bytes for each result. The
+code takes 20 bytes for each instruction, and each chain that you ask for is a copy.
 
 The demo runs Jensen's device, Knuth's man or boy test and a dangling procedure, and traces the
 scope registers through a run. Its programs are the .asm files in demo/.
@@ -165,7 +166,7 @@ These hold for any code, arguments and limits. Those about instructions are clai
   no two frames share one.
 - Unless it calls a routine, a read or a write traps only if it's invalid or there's no room.
 - `reference` chooses the variable that `load` would, and `index` the one that's n further on in the
-  same frame. Both pass on an indirect parameter, and succeed whenever they're valid and there's room.
+  same frame. Both pass on an indirect parameter, and succeed if they're valid and there's room.
 - `output` adds its integer to the results, and nothing else changes them.
 - `call_chain` and `scope_chain` report the right frames, with their serials, levels, enclosing
   frames and integers.
@@ -178,6 +179,9 @@ These hold for any code, arguments and limits. Those about instructions are clai
 - That a routine's return doesn't trap when it's valid. Also which trap is reported and at what
   address, apart from `frame_ended` above.
 - The other memory cycles, and the addresses and other words in a reported frame.
+- That `results`, `cycles` and `address` pass on what the processor has, and that the results and
+  the cycles start from nothing.
+- That the assembler's memory is in proportion to its text.
 
 The tests include random and damaged programs with random arguments, which are compared with a plain
 machine that has no scope registers, and with a plain check of which code to refuse. Some indexes
