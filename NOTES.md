@@ -1,23 +1,10 @@
 # Notes
 
 ## Open questions
-SPEC.md leaves the machine to be invented. These are the choices that its owner may want otherwise.
-
-- **What is a memory cycle?** Here it's one read or write of a variable or of a frame's mark, and
-  the package returns counts of them. Instruction fetches and operands are free.
-- **Does a register above the running level "differ"?** Here it does. Such a register counts as
-  empty, so it's loaded again when its level comes back into use, even with the frame it held before.
-  So if level 30 passes a procedure of its own to level 1, calling it loads 31 registers, though
-  only 2 get a new frame. The other choice is to keep the leftovers, and count only those 2.
-- **May a procedure outlive its enclosing frame if nobody calls it?** Here it may be stored and
-  returned freely, and only a call traps.
-- **What happens when the cycle counts are full?** Here the machine traps with `out_of_cycles`, so
-  that a count is never wrong and never crashes the host. That takes decades of running.
-- **Should the machine catch a compiler's mistakes with arrays and scopes?** Here it doesn't, as the
-  first two of the other rules say. That would need an array's length and a procedure's parent in
-  the instruction set.
-- **Should `Limits` cover the results?** Here it doesn't, so a loop that outputs takes about 270 MB
-  of the host's memory for every 100 million instructions that it's allowed.
+- **May `index` pass on an element's reference that a parameter holds?** The ticket says that `index`
+  never reaches an element, and also that an element's reference works as any other. Here `index`
+  that lands on such a parameter pushes the reference that it holds, as `reference` would. It can't
+  move from there to another element.
 
 ## Rules that must always hold
 1. A passed procedure sees the variables of the place where it was created, whoever calls it.
@@ -30,15 +17,35 @@ SPEC.md leaves the machine to be invented. These are the choices that its owner 
 6. A call reloads only the scope registers that differ.
 7. No instruction bytes can crash or hang the program that runs them. They're refused, or they
    trap, or they use up the instructions that they were allowed.
+8. Subscripts reach exactly their own element or trap, and writing it changes nothing else.
+9. An array keeps its contents while its frame lives. Afterwards, using it or an element's reference
+   traps, even if another array has taken its place.
+10. Reaching an element costs the same whatever the array's size, the number of arrays, or the depth.
 
 ## Other rules
-- `index` is checked against the frame's variables, since the machine doesn't know where an array
-  ends. Its distance may be negative. It traps on a routine, so an array is passed by reference.
+- A memory cycle is one read or write of a variable or of a frame's mark. Bounds and elements count
+  as variables. Instruction fetches and operands are free.
+- A register above the running level is empty, as the chain has no frame there. So it's loaded when
+  its level comes back into use, even with the frame that it held before.
+- A procedure whose enclosing frame has ended can be stored, passed and returned, and traps only
+  when it's called. Likewise, such an array traps only at `element`, `bounds` or `copy`.
+- When the cycle counts are full, the machine traps with `out_of_cycles`. That's reported at the
+  instruction that would have run next, which isn't counted.
+- Only the instructions that a run is allowed limit its results. `Limits` doesn't.
+- Plain `index` is the compiler's care, and is only checked against the frame's variables. Its
+  distance may be negative. It traps on a routine, so a row of variables is passed by reference.
+- `index` on an element's reference traps with `wrong_kind` and reads no mark, even if the array's
+  frame has ended.
 - The machine doesn't know which procedure a piece of code belongs to. A compiler has to keep its
   jumps inside their procedure, and call only procedures that are in scope.
+- An array isn't indirect, so `read` pushes it as it is, and `write` to it traps with
+  `not_a_variable`.
+- An array or an element's reference whose frame has ended is still reported with the places that
+  it had.
+- The assembler accepts a count of 0 for `array`, `element` and `bounds`. `Machine.new` refuses it,
+  with `no_dimension`.
 - `leave` in the main program traps. A program ends with `halt`, which leaves its frames to be read.
 - A trap doesn't undo the part of its instruction that was done, and that instruction is counted. A
   trap on a routine's answer is reported at the read or write that called the routine.
-- `out_of_cycles` is reported at the instruction that would have run next, which isn't counted.
 - Setting up the main program's frame costs no cycles.
 - A mark counts against `Limits.frames`, and not against `Limits.words`.
