@@ -12,8 +12,15 @@ pub type Purpose = call | read | write
 
 // What the processor remembers about a call, apart from its place among the other frames. The
 // frame's variables are the words in start..end. The procedure and the place that it was called
-// from are positions of instructions.
-pub data Call { start: u32, end: u32, procedure: u32, called_from: u32, purpose: Purpose = :call }
+// from are positions of instructions. The arrays before `first_array` belong to older frames.
+pub data Call {
+  start: u32,
+  end: u32,
+  procedure: u32,
+  called_from: u32,
+  first_array: u32 = 0,
+  purpose: Purpose = :call,
+}
 
 // A frame's mark. Its caller is the frame below it, and `enclosing` is the position of the frame
 // whose variables it sees at the next level out. No two frames ever have the same serial.

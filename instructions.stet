@@ -42,6 +42,7 @@ pub table Opcode | byte: u8 | fields: [Field] {
   procedure      | 0x43     | [:target]
   apply          | 0x44     | [:count]
   routine        | 0x45     | [:target]
+  array          | 0x50     | [:count]
 }
 
 // The fields that its opcode doesn't have are 0. No opcode has both a number and a target, so they
@@ -67,6 +68,7 @@ pub table Defect         | message: Str {
   not_an_instruction     | "the target isn't the start of an instruction"
   not_a_procedure        | "the target isn't a `begin` at level 1 or deeper"
   routine_has_parameters | "a routine can't have parameters, since a read gives it no arguments"
+  no_dimension           | "an array's dimensions are counted from 1"
 }
 
 // The address is that of the instruction at fault.
@@ -154,6 +156,8 @@ fn decode_one(bytes: [u8]) -> (Instruction, Size) fails Defect {
 
     at += field.size
   }
+
+  if opcode is :array and instruction.count == 0 { fail :no_dimension }
 
   (instruction, at)
 }

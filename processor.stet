@@ -1,15 +1,17 @@
 // Carries out instructions.
 //
 // All frames keep their words on one stack. A frame's variables come first, starting with its
-// parameters, and the operands that it's working on lie above them.
+// parameters, and the operands that it's working on lie above them. Its arrays are elsewhere.
 
+import ./array_stack { ArrayStack, Bounds, element_count }
 import ./frames { Call, Frame, FrameId, FrameStack, Level, Purpose, loaded_only_what_differs }
 import ./instructions { Instruction, Opcode, is_procedure, is_runnable }
 
-part terms
+part array_instructions, terms
 
-// Ties an instruction's position, or a variable's offset, to the frame that it belongs with. A word
-// can outlive that frame, so a link is only used by way of `follow`.
+// Ties an instruction's position, a variable's offset, or an array's place among its frame's
+// arrays, to the frame that it belongs with. A word can outlive that frame, so a link is only used
+// by way of `follow`.
 pub data Link { frame: FrameId, target: u32 }
 
 pub type Word =
@@ -19,6 +21,7 @@ pub type Word =
   | label(Link)
   | reference(Link)
   | routine(Link)
+  | array(Link)
 
 // An indirect word stands for something else. It can be an argument but can't be stored, and no
 // reference leads to one, so the processor never has a chain of them to follow.
@@ -56,8 +59,8 @@ pub type Count = Int where 0 <= it < 1 << 61
 // count can overflow. That takes decades.
 pub const work_limit = 1 << 60
 
-// More than any instruction does. The most is a call that writes the largest frame.
-pub const max_instruction_work = 1 << 17
+// More than any instruction does. The most is on an array that fills the largest memory.
+pub const max_instruction_work = 1 << 33
 
 // The work that a program has done. A memory cycle reads or writes one variable, or one frame's
 // mark. Instructions and operands are taken to be inside the processor, and cost no cycles.
@@ -90,6 +93,7 @@ pub type Processor {
   pub readonly limits: Limits,
   pub readonly stack: FrameStack,
   pub readonly words: List<Word>,
+  pub readonly arrays: ArrayStack,
   // The position of the instruction that runs next, or of the one that halted or trapped.
   pub readonly position: Int = 1,
   pub readonly status: Status = :ready,
@@ -118,7 +122,7 @@ pub type Processor {
 // that isn't indirect. A procedure's frame is one level out from it.
 spec fn Word.is_valid(self, instructions: [Instruction], stack: FrameStack, words: [Word]) -> Bool {
   match self {
-    :unset | :integer(_) => true
+    :unset | :integer(_) | :array(_) => true
     :label(link) => link.target < instructions.size
     :reference(link) => link.frame.serial <= stack.calls
       and if stack.has(link.frame) {
@@ -169,7 +173,7 @@ pub fn Processor.new(
   var words = arguments.map(number => Word.integer(number))
   words.grow_by(instructions[0].words, :unset)
   call = Call { start: 0, end: u32(words.size), procedure: 0, called_from: 0 }
-  Processor { instructions, limits, stack: FrameStack.new(call), words }
+  Processor { instructions, limits, stack: FrameStack.new(call), words, arrays: ArrayStack.new() }
 }
 
 pub fn Processor.cycles(self) -> Cycles {
@@ -541,6 +545,7 @@ inline fn Processor.execute(edit self, instruction: Instruction) -> Int fails Ha
     :procedure => @push(:procedure(@close_over(instruction.operand)))
     :apply => return @apply(instruction.count)
     :routine => @push(:routine(@close_over(instruction.operand)))
+    :array => @make_array(instruction.count)
   }
 
   @position + 1
@@ -551,8 +556,12 @@ inline fn Processor.execute(edit self, instruction: Instruction) -> Int fails Ha
 inline fn Processor.push(edit self, word: Word) fails Trap {
   proved require @accepts(word)
 
-  if @words.size >= @limits.words { fail :out_of_words }
+  if @free_words() < 1 { fail :out_of_words }
   @words.push(word)
+}
+
+inline fn Processor.free_words(self) -> Int {
+  Int(@limits.words) - @arrays.word_count - @words.size
 }
 
 inline fn Processor.operand_count(self) -> Int { @words.size - @stack.registers[@stack.level].end }
@@ -776,7 +785,7 @@ inline fn Processor.enter(edit self, procedure: Int, enclosing: u32, purpose: Pu
 
   start = @words.size - header.count
   end = @words.size + header.words
-  if end > @limits.words { fail :out_of_words }
+  if @free_words() < header.words { fail :out_of_words }
 
   if header.words > 0 { @words.grow_by(header.words, :unset) }
   @counted.variable_writes += end - start
@@ -785,6 +794,7 @@ inline fn Processor.enter(edit self, procedure: Int, enclosing: u32, purpose: Pu
     end: u32(end),
     procedure: u32(procedure),
     called_from: u32(@position),
+    first_array: u32(@arrays.descriptors.size),
     purpose,
   })
 
@@ -802,6 +812,7 @@ inline fn Processor.leave(edit self) -> Int fails Trap {
   @counted.mark_reads += 1
   @stack.unwind_to(u32(running - 1))
   @words.truncate(call.start)
+  @arrays.truncate(call.first_array)
 
   // A trap from here on belongs to the instruction that was waiting for the answer.
   @position = call.called_from
@@ -825,7 +836,9 @@ inline fn Processor.go_to(edit self) -> Int fails Trap {
   }
 
   :label(link) = @pop() else fail :wrong_kind
-  @stack.unwind_to(@follow(link))
+  position = @follow(link)
+  @arrays.truncate(@arrays_end(position))
+  @stack.unwind_to(position)
   @words.truncate(@stack.registers[@stack.level].end)
   link.target
 }

@@ -10,7 +10,7 @@ fn worn(source: Str, room: Int) -> Processor {
 }
 
 test "the counts run out at the same instruction, however the run is cut up" {
-  room = each(0, 1, 5, max_instruction_work + 1)
+  room = each(0, 1, 5, (1 << 17) + 1)
   stride = each(1, 7, 1 << 56)
   var processor = worn("begin 0 0 0 | again: jump again", room)
   while processor.status is :ready { processor.run(stride) }
@@ -23,4 +23,18 @@ test "the instruction that passes the limit is finished, and counted in full" {
   processor.run(9)
   expect processor.status == :trapped(:out_of_cycles) and processor.position == 3
   expect processor.cycles().memory() == work_limit - room + 65536
+}
+
+test "no instruction starts after a large array has passed the limit" {
+  room = each(4, 1 << 18, 1_000_005)
+  var processor = worn("begin 0 0 0 | push 1 | push 1000000 | array 1 | halt", room)
+  processor.run(9)
+  expect processor.status == :trapped(:out_of_cycles) and processor.position == 4
+  expect processor.cycles().memory() == work_limit - room + 1_000_002
+}
+
+test "a run that's cut into short batches near the limit does all that it was allowed" {
+  var processor = worn("begin 0 0 0 | again: jump again", each(1, 3) * max_instruction_work + 1)
+  processor.run(9)
+  expect processor.status is :ready and processor.cycles().instructions == 9
 }

@@ -7,9 +7,11 @@ pub module
 must not panic
 must terminate
 
+import ./array_stack
 import ./instructions
 import ./processor { Link, Processor, Word }
 
+pub type Bounds = array_stack.Bounds
 pub type Count = processor.Count
 pub type Cycles = processor.Cycles
 pub type Defect = instructions.Defect
@@ -36,7 +38,10 @@ pub data Destination { address: Int, frame: Int }
 // A frame's serial, and an offset in it.
 pub data Variable { frame: Int, offset: Int }
 
-// What a variable holds.
+// A frame's serial, and a place in its list of arrays.
+pub data ArrayId { frame: Int, place: Int }
+
+// What a variable or an element holds.
 pub type Value =
   | unset
   | integer(Int)
@@ -44,10 +49,21 @@ pub type Value =
   | label(Destination)
   | reference(Variable)
   | routine(Destination)
+  | array(ArrayId)
+
+// A copy of one array. Along its elements, the last subscript varies fastest.
+pub data Array { bounds: List<Bounds>, elements: List<Value> }
 
 // A copy of one frame. The main program's serial is 0, and the others count up in the order that
 // the frames were entered. `enclosing` is a serial, and `procedure` is the address of a `begin`.
-pub data Frame { serial: Int, level: Int, enclosing: Int?, procedure: Int, variables: List<Value> }
+pub data Frame {
+  serial: Int,
+  level: Int,
+  enclosing: Int?,
+  procedure: Int,
+  variables: List<Value>,
+  arrays: List<Array> = [],  // These are in the order that they were made.
+}
 
 pub type Machine { processor: Processor, addresses: List<u32> }
   claim @processor.counts_fit() and @addresses.size == @processor.instructions.size
@@ -149,12 +165,21 @@ fn Machine.frame_at(self, position: Int) -> Frame {
 
   frames = @processor.stack.frames
   frame = frames[position]
+  array_count = @processor.arrays_end(position) - frame.call.first_array
   Frame {
     serial: frame.serial,
     level: frame.level,
     enclosing: if position == 0 { none } else { frames[frame.enclosing].serial },
     procedure: @addresses[frame.call.procedure],
     variables: @processor.words[frame.call.start..frame.call.end].map(word => @value_of(word)),
+    arrays: List.filled_by(array_count, place => @array_at(frame.call.first_array + place)),
+  }
+}
+
+fn Machine.array_at(self, position: Int) -> Array {
+  Array {
+    bounds: copy @processor.arrays.bounds_of(position),
+    elements: @processor.arrays.elements_of(position).map(word => @value_of(word)),
   }
 }
 
@@ -168,8 +193,11 @@ fn Machine.value_of(self, word: Word) -> Value {
     :label(link) => :label(@destination_of(link))
     :reference(link) => :reference(Variable { frame: link.frame.serial, offset: link.target })
     :routine(link) => :routine(@destination_of(link))
+    :array(link) => :array(array_id_of(link))
   }
 }
+
+fn array_id_of(link: Link) -> ArrayId { ArrayId { frame: link.frame.serial, place: link.target } }
 
 fn Machine.destination_of(self, link: Link) -> Destination {
   proved require link.target < @addresses.size

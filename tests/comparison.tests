@@ -85,7 +85,7 @@ test "a program with damaged bytes is refused, or runs as it does on the plain m
   intact = random_code(seed, arguments)
   for _ in 0..20 {
     var code = copy intact
-    for _ in 0..3 { code[rng.below(code.size)] = u8(rng.below(0x48)) }
+    for _ in 0..3 { code[rng.below(code.size)] = u8(rng.below(0x56)) }
     _ = compared(code, arguments, Limits { words: 1000 }, 20) catch _ { continue }
   }
 }

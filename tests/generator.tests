@@ -130,9 +130,14 @@ fn careless_use(edit rng: Rng, level: Int) -> Text {
 // An instruction that loads, but that no compiler would have put here.
 fn any_instruction(edit rng: Rng) -> Text {
   opcode = Opcode.all[rng.below(Opcode.all.size)]
+  least = if opcode is :array { 1 } else { 0 }
   var text = copy opcode.name
   for field in opcode.fields {
-    text += if field is :target { " r{callee(edit rng, deepest)}" } else { " {rng.below(5)}" }
+    text += if field is :target {
+      " r{callee(edit rng, deepest)}"
+    } else {
+      " {least + rng.below(5)}"
+    }
   }
 
   text

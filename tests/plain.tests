@@ -3,7 +3,8 @@
 // It runs the bytes as they are, gives each frame its own lists, never reuses a frame's memory,
 // and has no scope registers: it finds every variable by following the enclosing frames.
 import scopemachine {
-  CannotStart, Cycles, Destination, Frame, Limits, Status, Trap, Value, Variable,
+  Array, ArrayId, Bounds, CannotStart, Cycles, Destination, Frame, Limits, Status, Trap, Value,
+  Variable,
 }
 
 type Reason = asked | reading | writing
@@ -93,6 +94,7 @@ fn Plain.execute(edit self) fails Trap {
       @enter(procedure, :asked)
     }
     0x45 => @push(:routine(@named_procedure()))
+    0x50 => @make_array(@field(1))
     else => panic("the code is valid")
   }
 }
@@ -128,6 +130,7 @@ fn Plain.check_live(edit self, serial: Int) fails Trap {
 
 fn Plain.check_room(self, words: Int) fails Trap {
   used = @live.sum(serial => @all[serial].frame.variables.size + @all[serial].operands.size)
+    + @live.sum(serial => @all[serial].frame.arrays.sum(words_in))
   if used + words > @limits.words { fail :out_of_words }
 }
 
@@ -214,7 +217,7 @@ fn Plain.read(edit self, value: Value) fails Trap {
       @check_live(routine.frame)
       @enter(routine, :reading)
     }
-    :integer(_) | :procedure(_) | :label(_) => @push(value)
+    :integer(_) | :procedure(_) | :label(_) | :array(_) => @push(value)
   }
 }
 
@@ -228,7 +231,7 @@ fn Plain.write(edit self, value: Value) fails Trap {
       @check_live(routine.frame)
       @enter(routine, :writing)
     }
-    :unset | :integer(_) | :procedure(_) | :label(_) => fail :not_a_variable
+    :unset | :integer(_) | :procedure(_) | :label(_) | :array(_) => fail :not_a_variable
   }
 }
 
@@ -289,4 +292,30 @@ fn Plain.go_to(edit self) fails Trap {
   @resume(label.frame)
   @all[label.frame].operands.clear()
   @next = label.address
+}
+
+fn words_in(array: Array) -> Int { 2 * array.bounds.size + array.elements.size }
+
+fn Plain.make_array(edit self, dimensions: Int) fails Trap {
+  var bounds = List<Bounds>()
+  for _ in 0..dimensions {
+    upper = @pop_integer()
+    bounds.insert(0, Bounds { lower: @pop_integer(), upper })
+  }
+
+  var size: i128 = if bounds.all(pair => pair.lower <= pair.upper) { 1 } else { 0 }
+  for pair in bounds {
+    size *= i128(pair.upper) - pair.lower + 1
+    if size > @limits.words { fail :out_of_words }
+  }
+
+  @add_array(Array { bounds, elements: List.filled(Int(size), Value.unset) })
+}
+
+fn Plain.add_array(edit self, array: Array) fails Trap {
+  @check_room(words_in(array) + 1)
+  frame = @running()
+  @push(:array(ArrayId { frame, place: @all[frame].frame.arrays.size }))
+  @all[frame].frame.arrays.push(array)
+  @cycles.variable_writes += words_in(array)
 }

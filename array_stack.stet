@@ -1,0 +1,72 @@
+// The arrays of the frames that are in progress.
+//
+// They're kept apart from the variables and operands, so that one can be made at any point, and no
+// offset in a frame leads to it. Only the running frame makes arrays, so the newest end first.
+
+import ./processor { Word }
+
+// The least and the greatest subscript of one dimension.
+pub data Bounds { lower: Int, upper: Int }
+
+// Where an array's bounds and elements are in the stack's lists.
+pub data Descriptor { first_bounds: u32, dimensions: u8, start: u32, size: u32 }
+
+pub fn Descriptor.word_count(self) -> Int { 2 * Int(@dimensions) + @size }
+
+// An array is named here by its position in `descriptors`.
+pub type ArrayStack {
+  pub readonly descriptors: List<Descriptor> = [],
+  pub readonly bounds: List<Bounds> = [],
+  pub readonly elements: List<Word> = [],
+  // How many of the machine's words the bounds and elements take. Every push reads this.
+  pub readonly word_count: u32 = 0,
+}
+
+pub fn ArrayStack.new() -> ArrayStack { ArrayStack {} }
+
+pub fn ArrayStack.bounds_of(self, array: Int) -> [Bounds] {
+  descriptor = @descriptors[array]
+  @bounds[descriptor.first_bounds..Int(descriptor.first_bounds) + descriptor.dimensions]
+}
+
+pub fn ArrayStack.elements_of(self, array: Int) -> [Word] {
+  descriptor = @descriptors[array]
+  @elements[descriptor.start..Int(descriptor.start) + descriptor.size]
+}
+
+// Adds an array of unset elements. `size` is the `element_count` of its bounds.
+pub fn ArrayStack.add(edit self, bounds: [Bounds], size: u32) {
+  descriptor = Descriptor {
+    first_bounds: u32(@bounds.size),
+    dimensions: u8(bounds.size),
+    start: u32(@elements.size),
+    size,
+  }
+
+  @descriptors.push(descriptor)
+  @bounds.extend(bounds)
+  @elements.grow_by(size, :unset)
+  @word_count += u32(descriptor.word_count())
+}
+
+// Keeps the oldest `count` arrays. It takes no longer for ending more.
+pub fn ArrayStack.truncate(edit self, count: u32) {
+  first_ended = @descriptors.get(count) else return
+  @bounds.truncate(first_ended.first_bounds)
+  @elements.truncate(first_ended.start)
+  @descriptors.truncate(count)
+  @word_count = u32(2 * @bounds.size + @elements.size)
+}
+
+// Returns none if there are more elements than any machine has words.
+pub fn element_count(bounds: [Bounds]) -> u32? {
+  // This comes first, since an empty array's other dimensions can be of any size.
+  if bounds.any(pair => pair.upper < pair.lower) { return 0 }
+
+  var count: u32 = 1
+  for pair in bounds {
+    count = try u32.of(count * (i128(pair.upper) - pair.lower + 1))
+  }
+
+  count
+}

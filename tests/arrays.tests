@@ -1,0 +1,99 @@
+import scopemachine { Array, ArrayId, Bounds, Cycles, InvalidCode, Limits }
+import ./helpers { finished, loaded, results_of, trap_of }
+
+const smallest = Int.min_value()
+const largest = Int.max_value()
+
+// Pushes a new array, with the bounds 1:2.
+const pair = "push 1 | push 2 | array 1"
+
+fn matrix_of(lower_1: Int, upper_1: Int, lower_2: Int, upper_2: Int) -> Text {
+  source = "begin 0 4 0 | load 0 0 | load 0 1 | load 0 2 | load 0 3 | array 2 | halt"
+  var machine = loaded(source, [lower_1, upper_1, lower_2, upper_2])
+  if machine.run(9) is :trapped(trap) {
+    expect machine.call_chain()[0].arrays.is_empty() and machine.cycles().memory() == 4
+    return trap.name
+  }
+
+  [array] = machine.call_chain()[0].arrays else panic("one array was made")
+  expect array.bounds
+    == [Bounds { lower: lower_1, upper: upper_1 }, Bounds { lower: lower_2, upper: upper_2 }]
+  expect array.elements.all(element => element is :unset)
+  expect machine.cycles().variable_writes == 4 + array.elements.size
+  "{array.elements.size}"
+}
+
+test matrix_of {
+  -1, 0, 1, 3                          => "6"
+  smallest, largest, 1, 1              => "out_of_words"
+  smallest, largest, smallest, largest => "out_of_words"
+  1, 4294967296, 1, 4294967296         => "out_of_words"
+  1, 65536, 1, 65536                   => "out_of_words"
+  1, 65535, 1, 65537                   => "out_of_words"
+  smallest, largest, 1, 0              => "0"
+  largest, smallest, smallest, largest => "0"
+  5, 1, 5, 1                           => "0"
+  largest, largest, smallest, smallest => "1"
+}
+
+test "making an array leaves the waiting operands as they were" {
+  expect results_of("begin 0 0 0 | push 7 | push 8 | {pair} | drop | output | output | halt")
+    == [8, 7]
+}
+
+test "the bounds, the elements and the array's own word all have to fit" {
+  words = each(2..=6)
+  source = "begin 0 0 0 | {pair} | halt"
+  expect trap_of(source, Limits { words: u32(words) })
+    == if words < 5 { :out_of_words } else { none }
+}
+
+test "an array leaves less room for operands and frames" {
+  source = "begin 0 0 0 | {pair} | {each("push 1", "call p | p: begin 1 0 1")} | halt"
+  expect trap_of(source, Limits { words: 5 }) == :out_of_words
+  expect trap_of(source, Limits { words: 6 }) is none
+}
+
+test "a return gives back the words of its frame's arrays" {
+  source = "begin 0 0 0 | call p | drop | call p | halt | p: begin 1 0 0 | {pair} | leave"
+  expect trap_of(source, Limits { words: 5 }) is none
+}
+
+test "each frame lists its own arrays, and a word shows its place there even after it has ended" {
+  machine = finished("""
+    begin 0 0 0 | {pair} | call make | call keep
+    make: begin 1 0 0 | {pair} | {pair} | leave
+    keep: begin 1 2 1 | push 3 | push 3 | array 1 | push 1 | push 0 | array 1 | store 1 2 | halt
+    """)
+
+  chain = machine.call_chain()
+  expect machine.scope_chain() == chain and chain[0].arrays.size == 1
+  expect chain[1].arrays == [
+    Array { bounds: [Bounds { lower: 3, upper: 3 }], elements: [:unset] },
+    Array { bounds: [Bounds { lower: 1, upper: 0 }], elements: [] },
+  ]
+
+  expect chain[1].variables == [
+    :array(ArrayId { frame: 0, place: 0 }),
+    :array(ArrayId { frame: 1, place: 1 }),
+    :array(ArrayId { frame: 2, place: 1 }),
+  ]
+}
+
+test "a count of 0 is refused" {
+  expect loaded("begin 0 0 0 | halt | array 0") fails InvalidCode {
+    address: 6,
+    defect: :no_dimension,
+  }
+}
+
+fn trap_in_main(body: Str) -> Text { trap_of("begin 0 0 1 | {body} | halt")?.name else "none" }
+
+test trap_in_main {
+  "push 1 | array 1"                     => "missing_operand"
+  "reference 0 0 | array 1"              => "wrong_kind"
+  "reference 0 0 | push 1 | array 2"     => "wrong_kind"
+  "{pair} | output"                      => "wrong_kind"
+  "{pair} | read | store 0 0 | load 0 0" => "none"
+  "push 1 | {pair} | write"              => "not_a_variable"
+}
