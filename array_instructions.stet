@@ -14,6 +14,38 @@ fn Processor.make_array(edit self, dimensions: u8) fails Trap {
   @counted.variable_writes += numbers.size + size
 }
 
+fn Processor.select_element(edit self, count: u8) fails Trap {
+  subscripts = @pop_integers(count)
+  :array(link) = @pop() else fail :wrong_kind
+  array = @find_array(link)
+  bounds = @arrays.bounds_of(array)
+  if bounds.size != count { fail :wrong_dimensions }
+  place = element_place(bounds, subscripts) else fail :out_of_bounds
+
+  @words.push(:element(link, place))
+  @counted.variable_reads += 2 * bounds.size
+}
+
+fn Processor.fetch_element(edit self, link: Link, place: u32) -> Word fails Trap {
+  array = @find_array(link)
+  @counted.variable_reads += 1
+  @arrays.get(array, place)
+}
+
+fn Processor.assign_element(edit self, link: Link, place: u32) fails Trap {
+  array = @find_array(link)
+  value = @pop()
+  if value.is_indirect() { fail :wrong_kind }
+  @arrays.set(array, place, value)
+  @counted.variable_writes += 1
+}
+
+// Returns the position of a link's array among all the arrays.
+inline fn Processor.find_array(edit self, link: Link) -> Int fails Trap {
+  position = @follow(link)
+  Int(@stack.frames[position].call.first_array) + link.target
+}
+
 // Returns the integers in the order that they were pushed.
 fn Processor.pop_integers(edit self, count: Size) -> List<Int> fails Trap {
   var numbers = List.filled(count, 0)

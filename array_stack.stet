@@ -34,6 +34,14 @@ pub fn ArrayStack.elements_of(self, array: Int) -> [Word] {
   @elements[descriptor.start..Int(descriptor.start) + descriptor.size]
 }
 
+pub fn ArrayStack.get(self, array: Int, place: u32) -> Word {
+  @elements[Int(@descriptors[array].start) + place]
+}
+
+pub fn ArrayStack.set(edit self, array: Int, place: u32, value: Word) {
+  @elements[Int(@descriptors[array].start) + place] = value
+}
+
 // Adds an array of unset elements. `size` is the `element_count` of its bounds.
 pub fn ArrayStack.add(edit self, bounds: [Bounds], size: u32) {
   descriptor = Descriptor {
@@ -69,4 +77,20 @@ pub fn element_count(bounds: [Bounds]) -> u32? {
   }
 
   count
+}
+
+// Returns an element's place in its array, where the last subscript varies fastest, or none if a
+// subscript is outside its own dimension.
+pub fn element_place(bounds: [Bounds], subscripts: [Int]) -> u32? {
+  // All are checked before any is used, since the sums could overflow in an empty array.
+  for at, pair in bounds {
+    if not pair.lower <= subscripts[at] <= pair.upper { return none }
+  }
+
+  var place = 0
+  for at, pair in bounds {
+    place = place * (pair.upper - pair.lower + 1) + (subscripts[at] - pair.lower)
+  }
+
+  u32(place)
 }

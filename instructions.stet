@@ -43,6 +43,7 @@ pub table Opcode | byte: u8 | fields: [Field] {
   apply          | 0x44     | [:count]
   routine        | 0x45     | [:target]
   array          | 0x50     | [:count]
+  element        | 0x51     | [:count]
 }
 
 // The fields that its opcode doesn't have are 0. No opcode has both a number and a target, so they
@@ -157,7 +158,7 @@ fn decode_one(bytes: [u8]) -> (Instruction, Size) fails Defect {
     at += field.size
   }
 
-  if opcode is :array and instruction.count == 0 { fail :no_dimension }
+  if opcode is :array | :element and instruction.count == 0 { fail :no_dimension }
 
   (instruction, at)
 }

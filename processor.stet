@@ -3,7 +3,7 @@
 // All frames keep their words on one stack. A frame's variables come first, starting with its
 // parameters, and the operands that it's working on lie above them. Its arrays are elsewhere.
 
-import ./array_stack { ArrayStack, Bounds, element_count }
+import ./array_stack { ArrayStack, Bounds, element_count, element_place }
 import ./frames { Call, Frame, FrameId, FrameStack, Level, Purpose, loaded_only_what_differs }
 import ./instructions { Instruction, Opcode, is_procedure, is_runnable }
 
@@ -22,10 +22,11 @@ pub type Word =
   | reference(Link)
   | routine(Link)
   | array(Link)
+  | element(Link, u32)  // A reference to the element at this place in the link's array.
 
 // An indirect word stands for something else. It can be an argument but can't be stored, and no
 // reference leads to one, so the processor never has a chain of them to follow.
-fn Word.is_indirect(self) -> Bool { self is :reference(_) | :routine(_) }
+fn Word.is_indirect(self) -> Bool { self is :reference(_) | :routine(_) | :element(_, _) }
 
 pub table Trap         | message: Str {
   overflow             | "the result doesn't fit in 64 bits"
@@ -43,6 +44,8 @@ pub table Trap         | message: Str {
   out_of_words         | "the stack has reached Limits.words"
   out_of_frames        | "the stack has reached Limits.frames"
   out_of_cycles        | "the machine can't count any more cycles"
+  wrong_dimensions     | "the array has a different number of dimensions"
+  out_of_bounds        | "a subscript is outside its dimension's bounds"
 }
 
 data Halt {}
@@ -122,7 +125,7 @@ pub type Processor {
 // that isn't indirect. A procedure's frame is one level out from it.
 spec fn Word.is_valid(self, instructions: [Instruction], stack: FrameStack, words: [Word]) -> Bool {
   match self {
-    :unset | :integer(_) | :array(_) => true
+    :unset | :integer(_) | :array(_) | :element(_, _) => true
     :label(link) => link.target < instructions.size
     :reference(link) => link.frame.serial <= stack.calls
       and if stack.has(link.frame) {
@@ -546,6 +549,7 @@ inline fn Processor.execute(edit self, instruction: Instruction) -> Int fails Ha
     :apply => return @apply(instruction.count)
     :routine => @push(:routine(@close_over(instruction.operand)))
     :array => @make_array(instruction.count)
+    :element => @select_element(instruction.count)
   }
 
   @position + 1
@@ -637,7 +641,12 @@ inline fn Processor.read(edit self, word: Word) -> Int fails Trap {
   claim if word is :routine(link) and not (old @stack).has(link.frame) { fails :frame_ended }
 
   if word is :routine(link) { return @enter(link.target, @follow(link), :read) }
-  value = if word is :reference(link) { @fetch(@place_of(link)) } else { word }
+  value = match word {
+    :reference(link) => @fetch(@place_of(link))
+    :element(link, place) => @fetch_element(link, place)
+    else => word
+  }
+
   if value is :unset { fail :unset_variable }
   @push(value)
   @position + 1
@@ -651,8 +660,12 @@ inline fn Processor.write(edit self, word: Word) -> Int fails Trap {
   claim if word is :routine(link) and not (old @stack).has(link.frame) { fails :frame_ended }
 
   if word is :routine(link) { return @enter(link.target, @follow(link), :write) }
-  :reference(link) = word else fail :not_a_variable
-  @assign(@place_of(link))
+  match word {
+    :reference(link) => @assign(@place_of(link))
+    :element(link, place) => @assign_element(link, place)
+    else => fail :not_a_variable
+  }
+
   @position + 1
 }
 

@@ -41,6 +41,9 @@ pub data Variable { frame: Int, offset: Int }
 // A frame's serial, and a place in its list of arrays.
 pub data ArrayId { frame: Int, place: Int }
 
+// An array, and a place in its list of elements.
+pub data Element { array: ArrayId, place: Int }
+
 // What a variable or an element holds.
 pub type Value =
   | unset
@@ -50,6 +53,7 @@ pub type Value =
   | reference(Variable)
   | routine(Destination)
   | array(ArrayId)
+  | element(Element)  // This is a reference to the element.
 
 // A copy of one array. Along its elements, the last subscript varies fastest.
 pub data Array { bounds: List<Bounds>, elements: List<Value> }
@@ -194,6 +198,7 @@ fn Machine.value_of(self, word: Word) -> Value {
     :reference(link) => :reference(Variable { frame: link.frame.serial, offset: link.target })
     :routine(link) => :routine(@destination_of(link))
     :array(link) => :array(array_id_of(link))
+    :element(link, place) => :element(Element { array: array_id_of(link), place })
   }
 }
 

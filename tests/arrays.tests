@@ -81,7 +81,7 @@ test "each frame lists its own arrays, and a word shows its place there even aft
 }
 
 test "a count of 0 is refused" {
-  expect loaded("begin 0 0 0 | halt | array 0") fails InvalidCode {
+  expect loaded("begin 0 0 0 | halt | {each("array", "element")} 0") fails InvalidCode {
     address: 6,
     defect: :no_dimension,
   }

@@ -3,8 +3,8 @@
 // It runs the bytes as they are, gives each frame its own lists, never reuses a frame's memory,
 // and has no scope registers: it finds every variable by following the enclosing frames.
 import scopemachine {
-  Array, ArrayId, Bounds, CannotStart, Cycles, Destination, Frame, Limits, Status, Trap, Value,
-  Variable,
+  Array, ArrayId, Bounds, CannotStart, Cycles, Destination, Element, Frame, Limits, Status, Trap,
+  Value, Variable,
 }
 
 type Reason = asked | reading | writing
@@ -95,6 +95,7 @@ fn Plain.execute(edit self) fails Trap {
     }
     0x45 => @push(:routine(@named_procedure()))
     0x50 => @make_array(@field(1))
+    0x51 => @select_element(@field(1))
     else => panic("the code is valid")
   }
 }
@@ -165,7 +166,7 @@ fn Plain.calculate(edit self, opcode: u8) fails Trap {
   @push(:integer(Int.of(exact) else fail :overflow))
 }
 
-fn is_indirect(value: Value) -> Bool { value is :reference(_) | :routine(_) }
+fn is_indirect(value: Value) -> Bool { value is :reference(_) | :routine(_) | :element(_) }
 
 fn Plain.variable(self, frame: Int, offset: i128) -> Variable fails Trap {
   if not 0 <= offset < @all[frame].frame.variables.size { fail :no_such_variable }
@@ -213,6 +214,11 @@ fn Plain.read(edit self, value: Value) fails Trap {
       @check_live(variable.frame)
       @read(@fetch(variable))
     }
+    :element(element) => {
+      array = @live_array(element.array)
+      @cycles.variable_reads += 1
+      @read(array.elements[element.place])
+    }
     :routine(routine) => {
       @check_live(routine.frame)
       @enter(routine, :reading)
@@ -226,6 +232,13 @@ fn Plain.write(edit self, value: Value) fails Trap {
     :reference(variable) => {
       @check_live(variable.frame)
       @assign(variable)
+    }
+    :element(Element { array, place }) => {
+      @check_live(array.frame)
+      stored = @pop()
+      if is_indirect(stored) { fail :wrong_kind }
+      @all[array.frame].frame.arrays[array.place].elements[place] = stored
+      @cycles.variable_writes += 1
     }
     :routine(routine) => {
       @check_live(routine.frame)
@@ -318,4 +331,37 @@ fn Plain.add_array(edit self, array: Array) fails Trap {
   @push(:array(ArrayId { frame, place: @all[frame].frame.arrays.size }))
   @all[frame].frame.arrays.push(array)
   @cycles.variable_writes += words_in(array)
+}
+
+fn Plain.live_array(edit self, id: ArrayId) -> Array fails Trap {
+  @check_live(id.frame)
+  @all[id.frame].frame.arrays[id.place]
+}
+
+// Counts through the elements as an odometer does, so it shares no formula with the real machine.
+fn Plain.select_element(edit self, count: Int) fails Trap {
+  var wanted = List<Int>()
+  for _ in 0..count { wanted.insert(0, @pop_integer()) }
+  :array(id) = @pop() else fail :wrong_kind
+  array = @live_array(id)
+  if array.bounds.size != count { fail :wrong_dimensions }
+
+  var subscripts = array.bounds.map(pair => pair.lower)
+  for place in 0..array.elements.size {
+    if subscripts == wanted {
+      @cycles.variable_reads += 2 * count
+      return @push(:element(Element { array: id, place }))
+    }
+
+    for at, pair in reverse array.bounds {
+      if subscripts[at] < pair.upper {
+        subscripts[at] += 1
+        break
+      }
+
+      subscripts[at] = pair.lower
+    }
+  }
+
+  fail :out_of_bounds
 }
