@@ -1,6 +1,10 @@
 # Notes
 
 ## Open questions
+- **Which bound does `bounds` leave on top?** The ticket on arrays disagrees with itself. Its table
+  says "pushes the lower and then the upper", so `bounds 2 | output | output` on 1:3 gives [3, 1],
+  but its case 1 expects [1, 3]. Here the table wins, since that's the order that `array` takes, and
+  so `bounds 1 | array 1` makes an array of the same shape. The rest of case 1 holds as written.
 - **May `index` pass on an element's reference that a parameter holds?** The ticket says that `index`
   never reaches an element, and also that an element's reference works as any other. Here `index`
   that lands on such a parameter pushes the reference that it holds, as `reference` would. It can't

@@ -26,6 +26,30 @@ fn Processor.select_element(edit self, count: u8) fails Trap {
   @counted.variable_reads += 2 * bounds.size
 }
 
+fn Processor.push_bounds(edit self, dimension: u8) fails Trap {
+  :array(link) = @pop() else fail :wrong_kind
+  array = @find_array(link)
+  pair = @arrays.bounds_of(array).get(Int(dimension) - 1) else fail :wrong_dimensions
+  if @free_words() < 2 { fail :out_of_words }
+
+  @words.push(:integer(pair.lower))
+  @words.push(:integer(pair.upper))
+  @counted.variable_reads += 2
+}
+
+fn Processor.copy_array(edit self) fails Trap {
+  :array(original) = @pop() else fail :wrong_kind
+  array = @find_array(original)
+  word_count = @arrays.descriptors[array].word_count()
+  if @free_words() < word_count + 1 { fail :out_of_words }
+
+  link = @next_array()
+  @arrays.add_copy(array)
+  @words.push(:array(link))
+  @counted.variable_reads += word_count
+  @counted.variable_writes += word_count
+}
+
 fn Processor.fetch_element(edit self, link: Link, place: u32) -> Word fails Trap {
   array = @find_array(link)
   @counted.variable_reads += 1

@@ -57,6 +57,13 @@ pub fn ArrayStack.add(edit self, bounds: [Bounds], size: u32) {
   @word_count += u32(descriptor.word_count())
 }
 
+pub fn ArrayStack.add_copy(edit self, array: Int) {
+  original = @descriptors[array]
+  start = @elements.size
+  @add(copy @bounds_of(array), original.size)
+  @elements.copy_items(original.start, start, original.size)
+}
+
 // Keeps the oldest `count` arrays. It takes no longer for ending more.
 pub fn ArrayStack.truncate(edit self, count: u32) {
   first_ended = @descriptors.get(count) else return

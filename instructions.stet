@@ -44,6 +44,8 @@ pub table Opcode | byte: u8 | fields: [Field] {
   routine        | 0x45     | [:target]
   array          | 0x50     | [:count]
   element        | 0x51     | [:count]
+  bounds         | 0x52     | [:count]
+  copy           | 0x53     | []
 }
 
 // The fields that its opcode doesn't have are 0. No opcode has both a number and a target, so they
@@ -158,7 +160,7 @@ fn decode_one(bytes: [u8]) -> (Instruction, Size) fails Defect {
     at += field.size
   }
 
-  if opcode is :array | :element and instruction.count == 0 { fail :no_dimension }
+  if opcode is :array | :element | :bounds and instruction.count == 0 { fail :no_dimension }
 
   (instruction, at)
 }

@@ -62,7 +62,7 @@ pub type Count = Int where 0 <= it < 1 << 61
 // count can overflow. That takes decades.
 pub const work_limit = 1 << 60
 
-// More than any instruction does. The most is on an array that fills the largest memory.
+// More than any instruction does. The most is an `array` or a `copy` that fills the largest memory.
 pub const max_instruction_work = 1 << 33
 
 // The work that a program has done. A memory cycle reads or writes one variable, or one frame's
@@ -550,6 +550,8 @@ inline fn Processor.execute(edit self, instruction: Instruction) -> Int fails Ha
     :routine => @push(:routine(@close_over(instruction.operand)))
     :array => @make_array(instruction.count)
     :element => @select_element(instruction.count)
+    :bounds => @push_bounds(instruction.count)
+    :copy => @copy_array()
   }
 
   @position + 1

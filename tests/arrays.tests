@@ -81,7 +81,7 @@ test "each frame lists its own arrays, and a word shows its place there even aft
 }
 
 test "a count of 0 is refused" {
-  expect loaded("begin 0 0 0 | halt | {each("array", "element")} 0") fails InvalidCode {
+  expect loaded("begin 0 0 0 | halt | {each("array", "element", "bounds")} 0") fails InvalidCode {
     address: 6,
     defect: :no_dimension,
   }
@@ -96,4 +96,71 @@ test trap_in_main {
   "{pair} | output"                      => "wrong_kind"
   "{pair} | read | store 0 0 | load 0 0" => "none"
   "push 1 | {pair} | write"              => "not_a_variable"
+}
+
+const matrix = """
+  begin 0 3 1 | push 99 | push -1 | push 0 | push 1 | load 0 0 | array 2 | store 0 3
+    load 0 3 | load 0 1 | load 0 2 | element 2 | write
+    load 0 3 | bounds 2 | output | output | halt
+  """
+
+test "a matrix is made under a waiting operand, written and measured" {
+  var machine = loaded(matrix, [3, 0, 1])
+
+  // The upper bound is on top, so it's output first. NOTES.md has a question about this.
+  expect machine.run(99) == :halted and machine.results() == [3, 1]
+  expect machine.cycles() is Cycles { variable_reads: 11, variable_writes: 12, mark_reads: 3, .. }
+  expect machine.call_chain()[0].arrays == [
+    Array {
+      bounds: [Bounds { lower: -1, upper: 0 }, Bounds { lower: 1, upper: 3 }],
+      elements: [:unset, :unset, :unset, :integer(99), :unset, :unset],
+    },
+  ]
+}
+
+test "what `bounds` pushes makes another array with the same bounds" {
+  machine = finished("begin 0 0 0 | {pair} | bounds 1 | array 1 | halt")
+  expect machine.call_chain()[0].arrays is [first, second] and first == second
+}
+
+test "the matrix has only its own subscripts and dimensions" {
+  var machine = loaded(matrix, each([3, -1, 4], [0, 0, 1]))
+  expect machine.run(99) == :trapped(:out_of_bounds)
+  machine = loaded(matrix.replace("bounds 2", "bounds 3"), [3, 0, 1])
+  expect machine.run(99) == :trapped(:wrong_dimensions)
+  expect loaded(matrix.replace("bounds 2", "bounds 0"), [3, 0, 1]) fails InvalidCode {
+    defect: :no_dimension,
+    ..,
+  }
+}
+
+test "a parameter shares its elements, and a copy doesn't" {
+  var machine = loaded("""
+    begin 0 0 1 | push 0 | push 1 | array 1 | store 0 0 | load 0 0 | call p | halt
+    p: begin 1 1 0 | push 5 | load 1 0 | push 0 | element 1 | write | load 1 0 | copy | store 1 0
+      push 6 | load 1 0 | push 1 | element 1 | write | load 0 0 | push 1 | element 1 | read | leave
+    """)
+
+  expect machine.run(99) == :trapped(:unset_variable) and machine.address() == 118
+  chain = machine.call_chain()
+  bounds = Bounds { lower: 0, upper: 1 }
+  expect chain[0].arrays == [Array { bounds: [bounds], elements: [:integer(5), :unset] }]
+  expect chain[1].arrays == [Array { bounds: [bounds], elements: [:integer(5), :integer(6)] }]
+  expect chain[1].variables == [:array(ArrayId { frame: 1, place: 0 })]
+}
+
+test "an array can have 255 dimensions" {
+  var bounds = "", subscripts = ""
+  for dimension in 1..=255 {
+    bounds += "push {dimension} | push {dimension + Int(dimension > 250)} | "
+    subscripts += "push {dimension} | "
+  }
+
+  source = """
+    begin 0 0 1 | {bounds} array 255 | store 0 0 | push 7 | load 0 0 | {subscripts} element 255
+      write | load 0 0 | copy | duplicate | {subscripts} element 255 | read | output
+      bounds 255 | output | output | halt
+    """
+
+  expect results_of(source) == [7, 256, 255]
 }

@@ -127,11 +127,13 @@ test "reaching an element costs the same at any size, number of arrays and depth
   expect after.memory() == before.memory() + 6
 }
 
-// Runs one more instruction after `setup`, and says how that ended and what it cost.
+// Runs one more instruction after `setup`, with 100 words, and says how that ended and what it
+// cost.
 fn outcome(setup: Str, instruction: Str) -> Text {
   ending = "halt | ended: begin 1 0 0 | {pair} | leave"
   before = finished("begin 0 0 1 | {setup} | {ending}")
-  var machine = loaded("begin 0 0 1 | {setup} | {instruction} | {ending}")
+  var machine =
+    loaded("begin 0 0 1 | {setup} | {instruction} | {ending}", [], Limits { words: 100 })
   :trapped(trap) = machine.run(99) else return "none"
   marks = machine.cycles().mark_reads - before.cycles().mark_reads
   expect machine.cycles().memory() == before.cycles().memory() + marks
@@ -143,23 +145,36 @@ const vast_and_empty = "push {smallest} | push {largest} | push 1 | push 0 | arr
 const extreme = "push {largest} | push {largest} | push {smallest} | push {smallest} | array 2"
 
 test outcome {
-  "push 1", "element 1"                                       => "missing_operand after 0 marks"
-  "push 1", "element 2"                                       => "missing_operand after 0 marks"
-  "push 1 | push 1", "element 1"                              => "wrong_kind after 0 marks"
-  "call ended | push 1", "element 3"                          => "wrong_kind after 0 marks"
-  "call ended | push 9 | push 9", "element 2"                 => "frame_ended after 1 mark"
-  "{pair} | push 9 | push 9", "element 2"                     => "wrong_dimensions after 1 mark"
-  "{extreme} | push 9", "element 1"                           => "wrong_dimensions after 1 mark"
-  "{pair} | push {smallest}", "element 1"                     => "out_of_bounds after 1 mark"
-  "{vast_and_empty} | push {largest} | push 1", "element 2"   => "out_of_bounds after 1 mark"
+  "push 1", "element 1"                              => "missing_operand after 0 marks"
+  "push 1", "element 2"                              => "missing_operand after 0 marks"
+  "push 1 | push 1", "element 1"                     => "wrong_kind after 0 marks"
+  "call ended | push 1", "element 3"                 => "wrong_kind after 0 marks"
+  "call ended | push 9 | push 9", "element 2"        => "frame_ended after 1 mark"
+  "{pair} | push 9 | push 9", "element 2"            => "wrong_dimensions after 1 mark"
+  "{extreme} | push 9", "element 1"                  => "wrong_dimensions after 1 mark"
+  "{pair} | push {smallest}", "element 1"            => "out_of_bounds after 1 mark"
+  "{vast_and_empty} | push {largest} | push 1", "element 2" => "out_of_bounds after 1 mark"
   "{extreme} | push {smallest} | push {largest}", "element 2" => "out_of_bounds after 1 mark"
   "{extreme} | push {largest} | push {smallest}", "element 2" => "none"
-  "reference 0 0 | {pair} | push 1 | element 1", "write"      => "wrong_kind after 1 mark"
-  "{pair} | push 1 | element 1 | duplicate", "write"          => "wrong_kind after 1 mark"
-  "{pair} | push 1 | element 1", "write"                      => "missing_operand after 1 mark"
-  "{pair} | push 1 | element 1", "store 0 0"                  => "wrong_kind after 0 marks"
-  "{pair} | push 1 | element 1 | push 1", "index"             => "wrong_kind after 0 marks"
-  "{pair} | reference 0 0 | push 1", "index"                  => "no_such_variable after 1 mark"
+  "reference 0 0 | {pair} | push 1 | element 1", "write" => "wrong_kind after 1 mark"
+  "{pair} | push 1 | element 1 | duplicate", "write" => "wrong_kind after 1 mark"
+  "{pair} | push 1 | element 1", "write"             => "missing_operand after 1 mark"
+  "{pair} | push 1 | element 1", "store 0 0"         => "wrong_kind after 0 marks"
+  "{pair} | push 1 | element 1 | push 1", "index"    => "wrong_kind after 0 marks"
+  "{pair} | reference 0 0 | push 1", "index"         => "no_such_variable after 1 mark"
+  "", "bounds 1"                                     => "missing_operand after 0 marks"
+  "push 1", "bounds 1"                               => "wrong_kind after 0 marks"
+  "call ended", "bounds 2"                           => "frame_ended after 1 mark"
+  pair, "bounds 2"                                   => "wrong_dimensions after 1 mark"
+  "push 1 | push 96 | array 1", "bounds 2"           => "wrong_dimensions after 1 mark"
+  "push 1 | push 96 | array 1", "bounds 1"           => "out_of_words after 1 mark"
+  "push 1 | push 95 | array 1", "bounds 1"           => "none"
+  "", "copy"                                         => "missing_operand after 0 marks"
+  "{pair} | push 1 | element 1", "copy"              => "wrong_kind after 0 marks"
+  "call ended", "copy"                               => "frame_ended after 1 mark"
+  "push 0 | push 1 | push 47 | array 1", "copy"      => "out_of_words after 1 mark"
+  "push 1 | push 47 | array 1", "copy"               => "none"
+  vast_and_empty, "copy"                             => "none"
 }
 
 test "a new array doesn't see what an old one left in its elements" {

@@ -130,7 +130,7 @@ fn careless_use(edit rng: Rng, level: Int) -> Text {
 // An instruction that loads, but that no compiler would have put here.
 fn any_instruction(edit rng: Rng) -> Text {
   opcode = Opcode.all[rng.below(Opcode.all.size)]
-  least = if opcode is :array | :element { 1 } else { 0 }
+  least = if opcode is :array | :element | :bounds { 1 } else { 0 }
   var text = copy opcode.name
   for field in opcode.fields {
     text += if field is :target {

@@ -96,6 +96,19 @@ fn Plain.execute(edit self) fails Trap {
     0x45 => @push(:routine(@named_procedure()))
     0x50 => @make_array(@field(1))
     0x51 => @select_element(@field(1))
+    0x52 => {
+      :array(id) = @pop() else fail :wrong_kind
+      array = @live_array(id)
+      pair = array.bounds.get(@field(1) - 1) else fail :wrong_dimensions
+      for bound in [pair.lower, pair.upper] { @push(:integer(bound)) }
+      @cycles.variable_reads += 2
+    }
+    0x53 => {
+      :array(id) = @pop() else fail :wrong_kind
+      array = @live_array(id)
+      @add_array(array)
+      @cycles.variable_reads += words_in(array)
+    }
     else => panic("the code is valid")
   }
 }

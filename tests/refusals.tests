@@ -6,8 +6,8 @@ import ./generator { random_program }
 
 fn size_of(opcode: u8) -> Int? {
   match opcode {
-    0x00 | 0x01 | 0x03 | 0x04 | 0x10..=0x16 | 0x23 | 0x33..=0x35 | 0x42 => 1
-    0x44 | 0x50 | 0x51 => 2
+    0x00 | 0x01 | 0x03 | 0x04 | 0x10..=0x16 | 0x23 | 0x33..=0x35 | 0x42 | 0x53 => 1
+    0x44 | 0x50..=0x52 => 2
     0x30..=0x32 => 4
     0x20 | 0x21 | 0x40 | 0x41 | 0x43 | 0x45 => 5
     0x22 => 6
@@ -26,7 +26,7 @@ fn plain_refusal(code: [u8]) -> InvalidCode? {
     }
 
     if bytes.size < size { return InvalidCode { address: next, defect: :truncated } }
-    if bytes is [0x50 | 0x51, 0] { return InvalidCode { address: next, defect: :no_dimension } }
+    if bytes is [0x50..=0x52, 0] { return InvalidCode { address: next, defect: :no_dimension } }
     instructions[next] = bytes
     next += size
   }
