@@ -1,6 +1,7 @@
 import random
 import scopemachine { CannotStart, InvalidCode, Limits, Machine, Trap }
 import ../assembler { assemble }
+import ./array_generator { random_array_program }
 import ./generator { random_program }
 import ./plain { Plain }
 
@@ -94,4 +95,27 @@ test "both machines start or refuse each small main program alike" {
   code = assemble("begin 0 {each(0..3)} {each(0..3)}\npush 1\nhalt")
   limits = Limits { words: u32(each(0..6)), frames: u32(each(0..2)) }
   _ = compared(code, [9, -4, 7][..each(0..=3)], limits, 1) catch CannotStart(_) {}
+}
+
+test "they agree after every instruction of a program with arrays, in any memory" (
+  seed: Int,
+  words: u8,
+) {
+  limits = Limits { words: u32(words) + each(3, 1000) }
+  _ = compared(assemble(random_array_program(seed)), [], limits, 1)
+}
+
+test "the programs with arrays reach the cases that matter" {
+  var traps = Set<Trap>(), long_runs = 0, runs_with_many_owners = 0
+  for seed in 0..1000 {
+    plain = compared(assemble(random_array_program(seed)), [], Limits { words: 250 }, 50)
+    if plain.status is :trapped(trap) { traps.add(trap) }
+    if plain.cycles.instructions >= max_instructions { long_runs += 1 }
+    if plain.call_chain().count(frame => frame.arrays.size > 0) > 2 { runs_with_many_owners += 1 }
+  }
+
+  expect long_runs >= 100 and runs_with_many_owners >= 50
+  for trap in [Trap.frame_ended, :wrong_dimensions, :out_of_bounds, :wrong_kind, :out_of_words] {
+    expect traps.has(trap)
+  }
 }
