@@ -1,9 +1,10 @@
-// Times the machine on loops, calls, routines and deep stacks.
+// Times the machine on loops, calls, routines, deep stacks and arrays.
 import scopemachine { Limits, Machine }
 import scopemachine/assembler { assemble }
 
 const jensen: Str = embed "../demo/jensen.asm"
 const man_or_boy: Str = embed "../demo/man_or_boy.asm"
+const matrix: Str = embed "../demo/matrix.asm"
 
 // A | stands for a line break.
 const fibonacci = """
@@ -32,6 +33,7 @@ fn main() {
   time("Fibonacci", assemble(fibonacci.replace("|", "\n")), 35)
   time("Jensen's device", assemble(jensen), 3_000_000)
   time("man or boy", assemble(man_or_boy), 22)
+  time("a matrix product", assemble(matrix), 150)
 }
 
 fn time(title: Str, code: [u8], argument: Int) {

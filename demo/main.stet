@@ -1,14 +1,16 @@
-// Runs three classic programs, and prints what the machine reports about each.
+// Runs four classic programs, and prints what the machine reports about each.
 import scopemachine { Frame, Machine }
 import scopemachine/assembler { assemble }
 
 const jensen: Str = embed "jensen.asm"
 const man_or_boy: Str = embed "man_or_boy.asm"
+const matrix: Str = embed "matrix.asm"
 const dangling: Str = embed "dangling.asm"
 
 fn main() {
   show_run("Jensen's device, summing the squares up to 100", Machine.new(assemble(jensen), [100]))
   show_run("Man or boy, for k = 10", Machine.new(assemble(man_or_boy), [10]))
+  show_run("The product of a 2 by 3 and a 3 by 2 matrix", Machine.new(assemble(matrix), [2]))
   show_run("A procedure that outlives its frame", Machine.new(assemble(dangling)))
   show_chains("The frames of man or boy, for k = 2", Machine.new(assemble(man_or_boy), [2]))
 }

@@ -17,11 +17,25 @@ test "Jensen's device sums the squares" (count: u8) {
   expect results_of(jensen, n) == [n * (n + 1) * (2 * n + 1) / 6]
 }
 
+test "the matrix product is right at each size" {
+  n = each(0..8)
+  var expected = List<Int>()
+  for row in 0..n {
+    for column in 0..n {
+      terms = List.filled_by(n + 1, k => (row * (n + 1) + k + 1) * (k * n + column + 1))
+      expected.push(terms.sum())
+    }
+  }
+
+  expect results_of(matrix, n) == expected
+}
+
 test "the demo shows each outcome" {
   var stdout = FakeStdout.new()
   code = with Console = edit stdout, Log = FakeLog.new() { main() }
   printed = stdout.out.utf8_lossy()
   expect code == 0 and printed.contains("halted with [338350]")
   expect printed.contains("halted with [-67]")
+  expect printed.contains("halted with [22, 28, 49, 64]")
   expect printed.contains("trapped at address 55: the frame that this word belongs to has ended")
 }

@@ -40,6 +40,33 @@ fn one_jump_leaves_the_deepest_stack() {
   check("marks read", machine.cycles().mark_reads, 1)
 }
 
+fn the_largest_array_fills_memory() {
+  source = "begin 0 1 0 | push 1 | load 0 0 | array 1 | halt"
+  size = Int(limits.words) - 4
+  check(
+    "elements",
+    run_until(:halted, source, [size]).call_chain()[0].arrays[0].elements.size,
+    size,
+  )
+  _ = run_until(:trapped(:out_of_words), source, [size + 1])
+}
+
+fn the_largest_copy_keeps_its_last_element() {
+  source = """
+    begin 0 1 1 | push 1 | load 0 0 | array 1 | store 0 1
+      push 7 | load 0 1 | load 0 0 | element 1 | write
+      load 0 1 | copy | load 0 0 | element 1 | read | output | halt
+    """
+
+  check("last element", run_until(:halted, source, [limits.words / 2 - 4]).results()[0], 7)
+}
+
+fn empty_arrays_fill_memory() {
+  source = "begin 0 0 0 | again: push 1 | push 0 | array 1 | drop | jump again"
+  machine = run_until(:trapped(:out_of_words), source)
+  check("arrays", machine.call_chain()[0].arrays.size, limits.words / 2 - 1)
+}
+
 fn a_long_program_runs() {
   var source = "begin 0 0 0 | push 0"
   for index in 0..333_333 { source += "| jump at{index} | at{index}: push 1 | add" }
@@ -59,6 +86,9 @@ fn main() {
   endless_recursion_traps()
   the_largest_frames_fill_memory()
   one_jump_leaves_the_deepest_stack()
+  the_largest_array_fills_memory()
+  the_largest_copy_keeps_its_last_element()
+  empty_arrays_fill_memory()
   a_long_program_runs()
   code_past_the_last_address_is_refused()
   check("man or boy", run_until(:halted, man_or_boy, [20]).results()[0], -175_416)
