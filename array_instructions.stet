@@ -1,7 +1,7 @@
 // Carries out the instructions on arrays.
 part of processor
 
-fn Processor.make_array(edit self, dimensions: u8) fails Trap {
+inline fn Processor.make_array(edit self, dimensions: u8) fails Trap {
   numbers = @pop_integers(2 * Int(dimensions))
   bounds =
     List.filled_by(dimensions, at => Bounds { lower: numbers[2 * at], upper: numbers[2 * at + 1] })
@@ -14,7 +14,7 @@ fn Processor.make_array(edit self, dimensions: u8) fails Trap {
   @counted.variable_writes += numbers.size + size
 }
 
-fn Processor.select_element(edit self, count: u8) fails Trap {
+inline fn Processor.select_element(edit self, count: u8) fails Trap {
   subscripts = @pop_integers(count)
   :array(link) = @pop() else fail :wrong_kind
   array = @find_array(link)
@@ -26,7 +26,7 @@ fn Processor.select_element(edit self, count: u8) fails Trap {
   @counted.variable_reads += 2 * bounds.size
 }
 
-fn Processor.push_bounds(edit self, dimension: u8) fails Trap {
+inline fn Processor.push_bounds(edit self, dimension: u8) fails Trap {
   :array(link) = @pop() else fail :wrong_kind
   array = @find_array(link)
   pair = @arrays.bounds_of(array).get(Int(dimension) - 1) else fail :wrong_dimensions
@@ -37,7 +37,7 @@ fn Processor.push_bounds(edit self, dimension: u8) fails Trap {
   @counted.variable_reads += 2
 }
 
-fn Processor.copy_array(edit self) fails Trap {
+inline fn Processor.copy_array(edit self) fails Trap {
   :array(original) = @pop() else fail :wrong_kind
   array = @find_array(original)
   word_count = @arrays.descriptors[array].word_count()
@@ -50,13 +50,13 @@ fn Processor.copy_array(edit self) fails Trap {
   @counted.variable_writes += word_count
 }
 
-fn Processor.fetch_element(edit self, link: Link, place: u32) -> Word fails Trap {
+inline fn Processor.fetch_element(edit self, link: Link, place: u32) -> Word fails Trap {
   array = @find_array(link)
   @counted.variable_reads += 1
   @arrays.get(array, place)
 }
 
-fn Processor.assign_element(edit self, link: Link, place: u32) fails Trap {
+inline fn Processor.assign_element(edit self, link: Link, place: u32) fails Trap {
   array = @find_array(link)
   value = @pop()
   if value.is_indirect() { fail :wrong_kind }
@@ -71,14 +71,14 @@ inline fn Processor.find_array(edit self, link: Link) -> Int fails Trap {
 }
 
 // Returns the integers in the order that they were pushed.
-fn Processor.pop_integers(edit self, count: Size) -> List<Int> fails Trap {
+inline fn Processor.pop_integers(edit self, count: Size) -> List<Int> fails Trap {
   var numbers = List.filled(count, 0)
   for at in reverse 0..count { numbers[at] = @pop_integer() }
   numbers
 }
 
 // A link to the array that the running frame is about to make.
-fn Processor.next_array(self) -> Link {
+inline fn Processor.next_array(self) -> Link {
   frame = @stack.visible(@stack.level)
   first = @stack.frames[frame.position].call.first_array
   Link { frame, target: u32(@arrays.descriptors.size - first) }

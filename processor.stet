@@ -2,6 +2,9 @@
 //
 // All frames keep their words on one stack. A frame's variables come first, starting with its
 // parameters, and the operands that it's working on lie above them. Its arrays are elsewhere.
+//
+// Where a word is often moved, an integer has its own arm, since the host stalls if it copies a
+// whole word that was just written in parts.
 
 import ./array_stack { ArrayStack, Bounds, element_count, element_place }
 import ./frames { Call, Frame, FrameId, FrameStack, Level, Purpose, loaded_only_what_differs }
@@ -517,11 +520,7 @@ inline fn Processor.execute(edit self, instruction: Instruction) -> Int fails Ha
     :output => @results.push(@pop_integer())
     :push => @push(:integer(instruction.operand))
     :drop => _ = @pop()
-    :duplicate => {
-      word = @pop()
-      @push(word)
-      @push(word)
-    }
+    :duplicate => @duplicate()
     :add => @combine((a, b) => a.checked_add(b) else fail Trap.overflow)
     :subtract => @combine((a, b) => a.checked_sub(b) else fail Trap.overflow)
     :multiply => @combine((a, b) => a.checked_mul(b) else fail Trap.overflow)
@@ -580,6 +579,20 @@ inline fn Processor.pop(edit self) -> Word fails Trap {
 inline fn Processor.pop_integer(edit self) -> Int fails Trap {
   :integer(number) = @pop() else fail :wrong_kind
   number
+}
+
+inline fn Processor.ends_in_integer(self) -> Bool { @words.last() is some(:integer(_)) }
+
+inline fn Processor.duplicate(edit self) fails Trap {
+  if @ends_in_integer() {
+    number = @pop_integer()
+    @push(:integer(number))
+    @push(:integer(number))
+  } else {
+    word = @pop()
+    @push(word)
+    @push(word)
+  }
 }
 
 inline fn Processor.combine(edit self, operation: fn(Int, Int) -> Int fails Trap) fails Trap {
@@ -650,7 +663,7 @@ inline fn Processor.read(edit self, word: Word) -> Int fails Trap {
   }
 
   if value is :unset { fail :unset_variable }
-  @push(value)
+  if value is :integer(number) { @push(:integer(number)) } else { @push(value) }
   @position + 1
 }
 
@@ -681,8 +694,6 @@ inline fn Processor.fetch(edit self, place: Int) -> Word {
 inline fn Processor.assign(edit self, place: Int) fails Trap {
   proved require 0 <= place < @stack.running().call.end and @counts_fit()
 
-  // An integer has its own arm, since the host stalls if it copies a whole word that was just
-  // written in parts.
   value = @pop()
   if value is :integer(number) {
     @words[place] = :integer(number)
@@ -822,7 +833,7 @@ inline fn Processor.leave(edit self) -> Int fails Trap {
   running = @stack.frames.size - 1
   if running == 0 { fail :no_caller }
 
-  answer = @pop()
+  answer: Word = if @ends_in_integer() { :integer(@pop_integer()) } else { @pop() }
   call = @stack.frames[running].call
   @counted.mark_reads += 1
   @stack.unwind_to(u32(running - 1))
