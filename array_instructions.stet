@@ -2,6 +2,8 @@
 part of processor
 
 inline fn Processor.make_array(edit self, dimensions: u8) fails Trap {
+  proved require dimensions > 0 and @counts_fit()
+
   numbers = @pop_integers(2 * Int(dimensions))
   bounds =
     List.filled_by(dimensions, at => Bounds { lower: numbers[2 * at], upper: numbers[2 * at + 1] })
@@ -15,6 +17,8 @@ inline fn Processor.make_array(edit self, dimensions: u8) fails Trap {
 }
 
 inline fn Processor.select_element(edit self, count: u8) fails Trap {
+  proved require @counts_fit()
+
   subscripts = @pop_integers(count)
   :array(link) = @pop() else fail :wrong_kind
   array = @find_array(link)
@@ -27,6 +31,8 @@ inline fn Processor.select_element(edit self, count: u8) fails Trap {
 }
 
 inline fn Processor.push_bounds(edit self, dimension: u8) fails Trap {
+  proved require @counts_fit()
+
   :array(link) = @pop() else fail :wrong_kind
   array = @find_array(link)
   pair = @arrays.bounds_of(array).get(Int(dimension) - 1) else fail :wrong_dimensions
@@ -38,6 +44,8 @@ inline fn Processor.push_bounds(edit self, dimension: u8) fails Trap {
 }
 
 inline fn Processor.copy_array(edit self) fails Trap {
+  proved require @counts_fit()
+
   :array(original) = @pop() else fail :wrong_kind
   array = @find_array(original)
   word_count = @arrays.descriptors[array].word_count()
@@ -51,12 +59,16 @@ inline fn Processor.copy_array(edit self) fails Trap {
 }
 
 inline fn Processor.fetch_element(edit self, link: Link, place: u32) -> Word fails Trap {
+  proved require @accepts(:element(link, place)) and @counts_fit()
+
   array = @find_array(link)
   @counted.variable_reads += 1
   @arrays.get(array, place)
 }
 
 inline fn Processor.assign_element(edit self, link: Link, place: u32) fails Trap {
+  proved require @accepts(:element(link, place)) and @counts_fit()
+
   array = @find_array(link)
   value = @pop()
   if value.is_indirect() { fail :wrong_kind }
@@ -66,14 +78,37 @@ inline fn Processor.assign_element(edit self, link: Link, place: u32) fails Trap
 
 // Returns the position of a link's array among all the arrays.
 inline fn Processor.find_array(edit self, link: Link) -> Int fails Trap {
+  proved require @counts_fit()
+
   position = @follow(link)
   Int(@stack.frames[position].call.first_array) + link.target
 }
 
 // Returns the integers in the order that they were pushed.
 inline fn Processor.pop_integers(edit self, count: Size) -> List<Int> fails Trap {
+  numbers = @top_integers(count)
+  @words.truncate(@words.size - count)
+  numbers
+}
+
+// Traps as popping them one at a time would.
+inline fn Processor.top_integers(self, count: Size) -> List<Int> fails Trap {
+  claim succeeds == @has_integers(count)
+  claim if succeeds { result == @integers(count) } else { fails :missing_operand | :wrong_kind }
+
+  start = @words.size - count
   var numbers = List.filled(count, 0)
-  for at in reverse 0..count { numbers[at] = @pop_integer() }
+  for at in reverse 0..count {
+    invariant numbers.size == count and @operand_count() >= count - at
+    invariant every place in start + at..@words.size {
+      @words[place] == :integer(numbers[place - start])
+    }
+
+    if @operand_count() < count - at { fail :missing_operand }
+    :integer(number) = @words[start + at] else fail :wrong_kind
+    numbers[at] = number
+  }
+
   numbers
 }
 
@@ -85,6 +120,6 @@ inline fn Processor.next_array(self) -> Link {
 }
 
 // The arrays of the frame at `position` end where the next frame's start.
-pub fn Processor.arrays_end(self, position: Int) -> u32 {
+pub fn Processor.arrays_end(self, position: Size) -> u32 {
   @stack.frames.get(position + 1)?.call.first_array else u32(@arrays.descriptors.size)
 }

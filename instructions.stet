@@ -96,6 +96,7 @@ pub fn decode(code: [u8]) -> Program fails InvalidCode {
   var instructions = List<Instruction>(), addresses = List<u32>(), address = 0
   while address < code.size {
     invariant instructions.size <= address <= code.size
+    invariant every done in instructions { done.opcode is not :array or done.count > 0 }
     invariant if instructions.first() is some(first) {
       first.opcode is not :begin or is_header_of(first, code)
     } else {
@@ -116,7 +117,8 @@ pub fn decode(code: [u8]) -> Program fails InvalidCode {
   }
 
   for position in 0..instructions.size {
-    invariant every done in 0..position { has_valid_target(instructions[done], instructions) }
+    invariant every other in instructions { other.opcode is not :array or other.count > 0 }
+    invariant every done in 0..position { has_valid_fields(instructions[done], instructions) }
 
     if not instructions[position].opcode.fields.has(:target) { continue }
     target = find_target(instructions[position], instructions, addresses) catch defect {
@@ -136,6 +138,7 @@ fn decode_one(bytes: [u8]) -> (Instruction, Size) fails Defect {
   require not bytes.is_empty()
   claim if succeeds { 1 <= result.1 <= bytes.size }
   claim if succeeds and result.0.opcode is :begin { is_header_of(result.0, bytes) }
+  claim if succeeds and result.0.opcode is :array | :element | :bounds { result.0.count > 0 }
 
   opcode = opcode_of_byte[bytes[0]] else fail :unknown_opcode
   var instruction = Instruction { opcode }, at: Size = 1
@@ -183,17 +186,18 @@ fn find_target(source: Instruction, all: [Instruction], addresses: [u32]) -> Int
   position
 }
 
-// What the processor relies on: that running can't get past the list, and that targets are valid.
+// What the processor relies on: that running can't get past the list, and that fields are valid.
 pub spec fn is_runnable(all: [Instruction]) -> Bool {
   2 <= all.size <= 1 << 32
     and all[all.size - 1] == Instruction { opcode: :begin }
-    and every instruction in all { has_valid_target(instruction, all) }
+    and every instruction in all { has_valid_fields(instruction, all) }
 }
 
-pub spec fn has_valid_target(instruction: Instruction, all: [Instruction]) -> Bool {
+pub spec fn has_valid_fields(instruction: Instruction, all: [Instruction]) -> Bool {
   match instruction.opcode {
     :jump | :jump_if_zero | :label => 0 <= instruction.operand < all.size
     :call | :procedure | :routine => is_procedure(instruction.operand, all)
+    :array => instruction.count > 0
     else => true
   }
 }

@@ -6,7 +6,7 @@
 // Where a word is often moved, an integer has its own arm, since the host stalls if it copies a
 // whole word that was just written in parts.
 
-import ./array_stack { ArrayStack, Bounds, element_count, element_place }
+import ./array_stack { ArrayStack, Bounds, Descriptor, element_count, element_place }
 import ./frames { Call, Frame, FrameId, FrameStack, Level, Purpose, loaded_only_what_differs }
 import ./instructions { Instruction, Opcode, is_procedure, is_runnable }
 
@@ -107,7 +107,7 @@ pub type Processor {
   counted: Tally = Tally {},
 }
   claim is_runnable(@instructions) and 0 <= @position < @instructions.size
-  claim @words.size <= @limits.words and @stack.frames.size <= @limits.frames
+  claim @words.size + @arrays.word_count <= @limits.words and @stack.frames.size <= @limits.frames
 
   // Each frame's variables are on the stack, and no two frames share one.
   claim every frame in @stack.frames { frame.call.start <= frame.call.end <= @words.size }
@@ -122,24 +122,54 @@ pub type Processor {
     frame.call.procedure < @instructions.size and frame.call.called_from + 1 < @instructions.size
   }
 
-  claim every word in @words { word.is_valid(@instructions, @stack, @words) }
+  // Each array belongs to one frame.
+  claim @stack.frames[0].call.first_array == 0
+  claim every frame in @stack.frames { frame.call.first_array <= @arrays.descriptors.size }
+  claim every later in 0..@stack.frames.size {
+    every earlier in 0..later {
+      @stack.frames[earlier].call.first_array <= @stack.frames[later].call.first_array
+    }
+  }
+
+  claim every word in @words {
+    word.is_valid(@instructions, @stack, @words, @arrays.descriptors)
+  }
+  claim every word in @arrays.elements {
+    not word.is_indirect() and word.is_valid(@instructions, @stack, [], @arrays.descriptors)
+  }
 
 // A link's target is in the code or, for as long as its frame lasts, is a variable of that frame
-// that isn't indirect. A procedure's frame is one level out from it.
-spec fn Word.is_valid(self, instructions: [Instruction], stack: FrameStack, words: [Word]) -> Bool {
+// that isn't indirect, or one of its arrays. A procedure's frame is one level out from it.
+spec fn Word.is_valid(
+  self,
+  instructions: [Instruction],
+  stack: FrameStack,
+  words: [Word],
+  arrays: [Descriptor],
+) -> Bool {
   match self {
-    :unset | :integer(_) | :array(_) | :element(_, _) => true
+    :unset | :integer(_) => true
     :label(link) => link.target < instructions.size
     :reference(link) => link.frame.serial <= stack.calls
       and if stack.has(link.frame) {
         call = stack.frames[link.frame.position].call
         place = call.start + link.target
-        place < call.end and words.get(place) is not some(:reference(_) | :routine(_))
+        place < call.end
+          and words.get(place) is not some(:reference(_) | :routine(_) | :element(_, _))
       }
     :procedure(link) | :routine(link) => is_procedure(link.target, instructions)
       and link.frame.serial <= stack.calls
       and if stack.has(link.frame) {
         stack.frames[link.frame.position].level + 1 == instructions[link.target].level
+      }
+    :array(link) | :element(link, _) => link.frame.serial <= stack.calls
+      and if stack.has(link.frame) {
+        array = stack.frames[link.frame.position].call.first_array + link.target
+        array < arrays.size
+          and (if stack.frames.get(link.frame.position + 1) is some(next) {
+            array < next.call.first_array
+          })
+          and if self is :element(_, place) { place < arrays[array].size }
       }
   }
 }
@@ -161,7 +191,7 @@ spec fn Processor.counts_fit_after(self, cycles: Int) -> Bool {
 }
 
 pub spec fn Processor.accepts(self, word: Word) -> Bool {
-  word.is_valid(@instructions, @stack, @words)
+  word.is_valid(@instructions, @stack, @words, @arrays.descriptors)
 }
 
 spec fn Processor.has_next(self) -> Bool { @position + 1 < @instructions.size }
@@ -301,7 +331,7 @@ inline fn Processor.execute(edit self, instruction: Instruction) -> Int fails Ha
   // A new procedure, routine or label is tied to a frame that's visible where it's created.
   claim if opcode is :procedure | :routine | :label {
     level = if opcode is :label { instruction.level } else { was.instructions[target].level - 1 }
-    succeeds == (level <= was.stack.level and was.words.size < was.limits.words)
+    succeeds == (level <= was.stack.level and was.words.size < was.max_height())
       and if succeeds {
         (opcode, @top()) is (:procedure, some(:procedure(link)))
             | (:routine, some(:routine(link)))
@@ -380,7 +410,7 @@ inline fn Processor.execute(edit self, instruction: Instruction) -> Int fails Ha
           and if call.purpose is :read {
             @words == was.words[..call.start] + [was.value_of(answer)]
           } else {
-            answer is :reference(variable) and @has_assigned(variable, was, call.start)
+            @has_assigned(answer, was, call.start)
           }
       }
   }
@@ -389,7 +419,7 @@ inline fn Processor.execute(edit self, instruction: Instruction) -> Int fails Ha
   claim if opcode is :leave
       and was.stack.frames.size > 1
       and was.stack.running().call.purpose is not :call
-      and was.top() is some(:routine(link) | :reference(link)) {
+      and was.top() is some(:routine(link) | :reference(link) | :element(link, _)) {
     (fails Trap.frame_ended)
       == (not was.stack.has(link.frame) or link.frame.serial == was.stack.running().serial)
   }
@@ -410,7 +440,7 @@ inline fn Processor.execute(edit self, instruction: Instruction) -> Int fails Ha
   claim every frame in @stack.frames {
     every place in frame.call.start..frame.call.end {
       if frame.serial <= was.stack.calls
-          and was.words.get(place) is some(:routine(_) | :reference(_)) {
+          and was.words.get(place) is some(:routine(_) | :reference(_) | :element(_, _)) {
         @words[place] == was.words[place]
       }
     }
@@ -448,17 +478,21 @@ inline fn Processor.execute(edit self, instruction: Instruction) -> Int fails Ha
     height = was.height_after_access(opcode)
     succeeds
       == if opcode is :load | :read {
-        was.value_of(word) is not :unset and height < was.limits.words
+        was.value_of(word) is not :unset and height < was.max_height()
       } else {
-        (if word is :reference(link) { was.stack.has(link.frame) } else { opcode is :store })
+        (if word is :reference(link) | :element(link, _) {
+          was.stack.has(link.frame)
+        } else {
+          opcode is :store
+        })
           and height > was.stack.running().call.end
-          and was.words[height - 1] is not :reference(_) | :routine(_)
+          and was.words[height - 1] is not :reference(_) | :routine(_) | :element(_, _)
       }
   }
 
   // `reference` chooses the variable that `load` would.
   claim if opcode is :reference {
-    if was.named_place(instruction) is some(place) and was.words.size < was.limits.words {
+    if was.named_place(instruction) is some(place) and was.words.size < was.max_height() {
       succeeds and @has_referred_to(place, was.words)
     } else {
       fails
@@ -486,13 +520,15 @@ inline fn Processor.execute(edit self, instruction: Instruction) -> Int fails Ha
       }
   }
 
-  // A write through a reference changes only the variable that it leads to.
-  claim if opcode is :store | :write and was.accessed(instruction) is some(:reference(link)) {
-    fails or @has_assigned(link, was, was.height_after_access(opcode))
+  // A write through a reference changes only the variable or the element that it leads to.
+  claim if opcode is :store | :write
+      and was.accessed(instruction) is some(word)
+      and word is :reference(_) | :element(_, _) {
+    fails or @has_assigned(word, was, was.height_after_access(opcode))
   }
 
   // A reference traps exactly when its frame has ended, so it never reaches a newer one's variable.
-  claim if was.accessed(instruction) is some(:reference(link)) {
+  claim if was.accessed(instruction) is some(:reference(link) | :element(link, _)) {
     (fails Trap.frame_ended) == not was.stack.has(link.frame)
   }
 
@@ -512,8 +548,10 @@ inline fn Processor.execute(edit self, instruction: Instruction) -> Int fails Ha
 
   // However a procedure, a routine or a label is passed around, it's never tied to another frame.
   claim opcode is :procedure | :routine | :label or every word in @words {
-    if word is :procedure(_) | :routine(_) | :label(_) { was.words.has(word) }
+    if word is :procedure(_) | :routine(_) | :label(_) { was.holds(word) }
   }
+
+  claim every word in @arrays.elements { word is :unset or was.holds(word) }
 
   match instruction.opcode {
     :halt => fail Halt {}

@@ -181,6 +181,8 @@ fn Machine.frame_at(self, position: Int) -> Frame {
 }
 
 fn Machine.array_at(self, position: Int) -> Array {
+  proved require 0 <= position < @processor.arrays.descriptors.size
+
   Array {
     bounds: copy @processor.arrays.bounds_of(position),
     elements: @processor.arrays.elements_of(position).map(word => @value_of(word)),

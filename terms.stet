@@ -12,11 +12,16 @@ spec fn Processor.enclosing_serial(self) -> Int? {
   @stack.frames.get(@stack.running().enclosing)?.serial
 }
 
+// How many variables and operands the arrays leave room for.
+spec fn Processor.max_height(self) -> Int { @limits.words - @arrays.word_count }
+
+spec fn Processor.holds(self, word: Word) -> Bool { @words.has(word) or @arrays.elements.has(word) }
+
 // With `height` words on the stack, a procedure has its arguments, and room for its frame.
 spec fn Processor.can_enter(self, procedure: Int, height: Int) -> Bool {
   @instructions.get(procedure) is some(header)
     and height - @stack.running().call.end >= header.count
-    and height + header.words <= @limits.words
+    and height + header.words <= @max_height()
     and @stack.frames.size < @limits.frames
 }
 
@@ -73,6 +78,12 @@ spec fn Processor.referred_place(self, reference: Link) -> Int? {
   if frame.serial == reference.frame.serial { frame.call.start + reference.target } else { none }
 }
 
+// The position of a link's array among all the arrays, unless its frame has ended.
+spec fn Processor.linked_array(self, link: Link) -> Int? {
+  frame = try @stack.frames.get(link.frame.position)
+  if frame.serial == link.frame.serial { frame.call.first_array + link.target } else { none }
+}
+
 // The variable that the top two operands choose, if they're a reference and a distance.
 spec fn Processor.indexed_place(self) -> Int? {
   :integer(distance) = try @top() else return none
@@ -87,22 +98,38 @@ spec fn Processor.indexed_place(self) -> Int? {
 spec fn Processor.has_referred_to(self, place: Int, words: [Word]) -> Bool {
   @top() is some(pushed)
     and @words == words + [pushed]
-    and if words.get(place) is some(:reference(_) | :routine(_)) {
+    and if words.get(place) is some(:reference(_) | :routine(_) | :element(_, _)) {
       pushed == words[place]
     } else {
       pushed is :reference(link) and @referred_place(link) == place
     }
 }
 
-// Of the first `height` words that `was` had, the last has been moved into a reference's variable.
-spec fn Processor.has_assigned(self, reference: Link, was: Processor, height: Int) -> Bool {
-  was.referred_place(reference) is some(place)
+// Of the first `height` words that `was` had, the last has been moved into a reference's variable
+// or element.
+spec fn Processor.has_assigned(self, reference: Word, was: Processor, height: Int) -> Bool {
+  if reference is :element(link, place) {
+    return was.linked_array(link) is some(array)
+      and was.arrays.has_element(array, place)
+      and 0 < height <= was.words.size
+      and @words == was.words[..height - 1]
+      and @arrays.contents(array)
+        == was.arrays.contents(array).with_item_at(place, was.words[height - 1])
+  }
+
+  reference is :reference(link)
+    and was.referred_place(link) is some(place)
     and place + 1 < height <= was.words.size
     and @words == was.words[..height - 1].with_item_at(place, was.words[height - 1])
 }
 
 // What a word stands for, if it isn't a routine.
 spec fn Processor.value_of(self, word: Word) -> Word {
+  if word is :element(link, place) {
+    array = @linked_array(link) else return :unset
+    return @arrays.contents(array).get(place) else :unset
+  }
+
   :reference(link) = word else return word
   place = @referred_place(link) else return :unset
   @words.get(place) else :unset
@@ -125,5 +152,19 @@ spec fn Processor.follows_on(self, start: Processor, next: Int) -> Bool {
 }
 
 spec fn Processor.has_memory_of(self, other: Processor) -> Bool {
-  @stack == other.stack and @words == other.words and @results == other.results
+  @stack == other.stack
+    and @words == other.words
+    and @arrays == other.arrays
+    and @results == other.results
+}
+
+spec fn Processor.has_integers(self, count: Int) -> Bool {
+  @words.size - count >= @stack.running().call.end
+    and every place in @words.size - count..@words.size { @words[place] is :integer(_) }
+}
+
+// The top `count` operands, in the order that they were pushed, if `has_integers` holds.
+spec fn Processor.integers(self, count: Int) -> [Int] {
+  if not 0 <= count <= @words.size { return [] }
+  @words[@words.size - count..].map(word => if word is :integer(number) { number } else { 0 })
 }
