@@ -6,7 +6,9 @@
 // Where a word is often moved, an integer has its own arm, since the host stalls if it copies a
 // whole word that was just written in parts.
 
-import ./array_stack { ArrayStack, Bounds, Descriptor, element_count, element_place }
+import ./array_stack {
+  ArrayStack, Bounds, Descriptor, element_count, element_place, is_within, row_major, words_for,
+}
 import ./frames { Call, Frame, FrameId, FrameStack, Level, Purpose, loaded_only_what_differs }
 import ./instructions { Instruction, Opcode, is_procedure, is_runnable }
 
@@ -552,6 +554,97 @@ inline fn Processor.execute(edit self, instruction: Instruction) -> Int fails Ha
   }
 
   claim every word in @arrays.elements { word is :unset or was.holds(word) }
+
+  // Nor is an array, and only `element` makes a reference to an element. So `index` never does.
+  claim every word in @words {
+    if (word is :array(_) and opcode is not :array | :copy)
+        or (word is :element(_, _) and opcode is not :element) {
+      was.holds(word)
+    }
+  }
+
+  // `array` makes an array of unset elements exactly when it fits, however many bits its size
+  // takes.
+  claim if opcode is :array {
+    bounds = was.top_bounds(instruction.count)
+    height = was.words.size - 2 * instruction.count
+    if not was.has_integers(2 * instruction.count) {
+      fails Trap.missing_operand or fails Trap.wrong_kind
+    } else if height + words_for(bounds) >= was.max_height() {
+      fails Trap.out_of_words
+    } else {
+      succeeds
+        and @has_made(bounds, was, height)
+        and @work() == was.work() + words_for(bounds)
+        and every word in @arrays.contents(was.arrays.descriptors.size) { word is :unset }
+    }
+  }
+
+  // The other three need an array, and trap exactly when its frame has ended.
+  claim if opcode is :element | :bounds | :copy {
+    if was.used_link(instruction) is some(link) {
+      (fails Trap.frame_ended) == not was.stack.has(link.frame)
+    } else {
+      fails Trap.missing_operand or fails Trap.wrong_kind
+    }
+  }
+
+  // Subscripts reach their own element or trap, and the cost depends only on how many there are.
+  claim if opcode is :element
+      and was.used_link(instruction) is some(link)
+      and was.linked_array(link) is some(array) {
+    bounds = was.arrays.shape(array)
+    subscripts = was.integers(instruction.count)
+    if bounds.size != instruction.count {
+      fails Trap.wrong_dimensions
+    } else if not is_within(subscripts, bounds) {
+      fails Trap.out_of_bounds
+    } else {
+      succeeds
+        and @top() is some(:element(_, place))
+        and place == row_major(subscripts, bounds)
+        and @words == was.words[..was.words.size - bounds.size - 1] + [:element(link, place)]
+        and @work() == was.work() + 1 + 2 * bounds.size
+    }
+  }
+
+  // `bounds` pushes the lower bound and then the upper.
+  claim if opcode is :bounds and was.used_array(instruction) is some(array) {
+    match was.arrays.shape(array).get(instruction.count - 1) {
+      none => fails Trap.wrong_dimensions
+      some(_) if was.words.size >= was.max_height() => fails Trap.out_of_words
+      some(pair) => succeeds
+        and @words == was.words[..was.words.size - 1] + [:integer(pair.lower), :integer(pair.upper)]
+        and @work() == was.work() + 3
+    }
+  }
+
+  // `copy` makes a new array with the same bounds and words, exactly when it fits.
+  claim if opcode is :copy and was.used_array(instruction) is some(array) {
+    bounds = was.arrays.shape(array)
+    if was.words.size + words_for(bounds) > was.max_height() {
+      fails Trap.out_of_words
+    } else {
+      succeeds
+        and @has_made(bounds, was, was.words.size - 1)
+        and @work() == was.work() + 1 + 2 * words_for(bounds)
+        and @arrays.contents(was.arrays.descriptors.size) == was.arrays.contents(array)
+    }
+  }
+
+  // A frame starts without arrays, gets one from each `array` or `copy`, and never loses any.
+  claim every position, frame in @stack.frames {
+    is_maker = opcode is :array | :copy and succeeds and position == @stack.frames.size - 1
+    @array_count(position)
+      == if frame.serial > was.stack.calls { 0 } else { was.array_count(position) + Int(is_maker) }
+  }
+
+  // An array keeps its bounds, and only a write through one of its references changes its elements.
+  claim every array in 0..min(@arrays.descriptors.size, was.arrays.descriptors.size) {
+    @arrays.shape(array) == was.arrays.shape(array)
+      and (@arrays.contents(array) == was.arrays.contents(array)
+        or (succeeds and was.written_array(instruction) == array))
+  }
 
   match instruction.opcode {
     :halt => fail Halt {}

@@ -182,6 +182,7 @@ fn Machine.frame_at(self, position: Int) -> Frame {
 
 fn Machine.array_at(self, position: Int) -> Array {
   proved require 0 <= position < @processor.arrays.descriptors.size
+  claim @is_array_copy(result, position)
 
   Array {
     bounds: copy @processor.arrays.bounds_of(position),
@@ -212,19 +213,31 @@ fn Machine.destination_of(self, link: Link) -> Destination {
   Destination { address: @addresses[link.target], frame: link.frame.serial }
 }
 
-// A report has the place of the frame at `position` in its chain, and the integers that it holds.
+// A report has the place of the frame at `position` in its chain, its integers and its arrays.
 spec fn Machine.is_copy(self, report: Frame, position: Int) -> Bool {
   frames = @processor.stack.frames
   frames.get(position) is some(frame)
     and report.serial == frame.serial
     and report.level == frame.level
     and report.enclosing == (if frame.level == 0 { none } else { frames[frame.enclosing].serial })
-    and report.variables.size == frame.call.end - frame.call.start
-    and every offset, value in report.variables {
-      match @processor.words[frame.call.start + offset] {
-        :unset => value is :unset
-        :integer(number) => value == :integer(number)
-        else => value is not :unset | :integer(_)
-      }
+    and shows(report.variables, @processor.words[frame.call.start..frame.call.end])
+    and report.arrays.size == @processor.array_count(position)
+    and every place, array in report.arrays {
+      @is_array_copy(array, frame.call.first_array + place)
     }
+}
+
+spec fn Machine.is_array_copy(self, report: Array, position: Int) -> Bool {
+  report.bounds == @processor.arrays.shape(position)
+    and shows(report.elements, @processor.arrays.contents(position))
+}
+
+spec fn shows(values: [Value], words: [Word]) -> Bool {
+  values.size == words.size and every place, value in values {
+    match words[place] {
+      :unset => value is :unset
+      :integer(number) => value == :integer(number)
+      else => value is not :unset | :integer(_)
+    }
+  }
 }

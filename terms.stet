@@ -168,3 +168,56 @@ spec fn Processor.integers(self, count: Int) -> [Int] {
   if not 0 <= count <= @words.size { return [] }
   @words[@words.size - count..].map(word => if word is :integer(number) { number } else { 0 })
 }
+
+spec fn Processor.top_bounds(self, dimensions: u8) -> [Bounds] {
+  start = @words.size - 2 * dimensions
+  range_list(0, dimensions).map(at => {
+    if (@words.get(start + 2 * at), @words.get(start + 2 * at + 1))
+        is (some(:integer(lower)), some(:integer(upper))) {
+      Bounds { lower, upper }
+    } else {
+      Bounds { lower: 0, upper: 0 }
+    }
+  })
+}
+
+// The array word that an `element`, a `bounds` or a `copy` takes, if its operands are all there.
+spec fn Processor.used_link(self, instruction: Instruction) -> Link? {
+  subscripts = if instruction.opcode is :element { Int(instruction.count) } else { 0 }
+  place = @words.size - subscripts - 1
+  if place < @stack.running().call.end or not @has_integers(subscripts) { return none }
+  if @words[place] is :array(link) { link } else { none }
+}
+
+spec fn Processor.used_array(self, instruction: Instruction) -> Int? {
+  @linked_array(try @used_link(instruction))
+}
+
+// The array that an instruction writes to, through a parameter, an operand or a routine's answer.
+spec fn Processor.written_array(self, instruction: Instruction) -> Int? {
+  reference = match instruction.opcode {
+    :store | :write => @accessed(instruction)
+    :leave if @stack.running().call.purpose is :write => @top()
+    else => none
+  }
+
+  if reference is some(:element(link, _)) { @linked_array(link) } else { none }
+}
+
+// How many arrays the frame at `position` has.
+pub spec fn Processor.array_count(self, position: Int) -> Int {
+  frame = @stack.frames.get(position) else return 0
+  next =
+    @stack.frames.get(position + 1) else return @arrays.descriptors.size - frame.call.first_array
+  next.call.first_array - frame.call.first_array
+}
+
+// The running frame has a new array, whose word has been pushed onto the first `height` words.
+spec fn Processor.has_made(self, bounds: [Bounds], was: Processor, height: Int) -> Bool {
+  @arrays.has_added(bounds, was.arrays)
+    and @top() is some(:array(link))
+    and link.frame.serial == was.stack.running().serial
+    and @linked_array(link) == was.arrays.descriptors.size
+    and 0 <= height <= was.words.size
+    and @words == was.words[..height] + [:array(link)]
+}
