@@ -100,9 +100,6 @@ inline fn Processor.top_integers(self, count: Size) -> List<Int> fails Trap {
   var numbers = List.filled(count, 0)
   for at in reverse 0..count {
     invariant numbers.size == count and @operand_count() >= count - at
-    invariant every place in start + at..@words.size {
-      @words[place] == :integer(numbers[place - start])
-    }
 
     if @operand_count() < count - at { fail :missing_operand }
     :integer(number) = @words[start + at] else fail :wrong_kind

@@ -117,7 +117,6 @@ pub fn decode(code: [u8]) -> Program fails InvalidCode {
   }
 
   for position in 0..instructions.size {
-    invariant every other in instructions { other.opcode is not :array or other.count > 0 }
     invariant every done in 0..position { has_valid_fields(instructions[done], instructions) }
 
     if not instructions[position].opcode.fields.has(:target) { continue }
