@@ -2,8 +2,9 @@
 A Stet package that emulates an invented processor for nested procedures, in the spirit of the
 machines that were built for ALGOL 60. Code names a variable by nesting level and offset, and 32
 scope registers point to the visible frame at each level. Procedures and labels can be passed, and
-a parameter can be a routine that's evaluated on every read. You give it instruction bytes, and get
-back results, frame chains and memory cycles.
+a parameter can be a routine that's evaluated on every read. Arrays get their bounds at run time, and
+subscripts are checked. You give it instruction bytes, and get back results, frame chains and memory
+cycles.
 
 ## Using it
 Add it to a project with `stet add DIR history/scopemachine`, where DIR is this folder.
@@ -52,25 +53,27 @@ That prints `halted with [41, 42] in 17 memory cycles`.
 | `run(max_instructions)` | Returns `:halted` or `:trapped(trap)`, which are final, or `:ready` if there's more to run. `run(1)` takes one step. |
 | `results()` | The integers that have been output |
 | `address()` | The next instruction, or the one that halted or trapped |
-| `call_chain()` | Every live frame with its variables, oldest first |
+| `call_chain()` | Every live frame with its variables and arrays, oldest first |
 | `scope_chain()` | The frames in the scope registers, from level 0 |
 | `cycles()` | The counts under [Cycles](#cycles) |
 | `assembler.assemble(text)` | Turns text like the above into bytes, or fails with `InvalidLine` |
 
 `Limits` is the size of the machine's memory: by default 2^24 words and 2^22 frames. Yours is only
-taken as the stack grows, up to about 450 MB with those limits, and 8 bytes for each result. The
-code takes 20 bytes for each instruction, and each chain that you ask for is a copy.
+taken as the stack grows, up to about 570 MB with those limits, and 8 bytes for each result.
+Variables, bounds and elements don't reuse one another's space, so a program that fills the machine
+with each in turn takes about 1.3 GB. The code takes 20 bytes for each instruction, and each chain
+that you ask for is a copy.
 
-The demo runs Jensen's device, Knuth's man or boy test and a dangling procedure, and traces the
-scope registers through a run. Its programs are the .asm files in demo/.
+The demo runs Jensen's device, Knuth's man or boy test, a matrix product and a dangling procedure,
+and traces the scope registers through a run. Its programs are the .asm files in demo/.
 
     stet build demo/main.stet -o tmp/demo && tmp/demo
 
 ## The machine
-A **word** is tagged as an integer of 64 bits, a procedure, a label, a reference or a routine. All
-but an integer belong to a frame, and trap with `frame_ended` if they're used after it has ended.
-References and routines are *indirect*: they can be arguments and answers, but can't be stored.
-Loading or storing a parameter that holds one goes through it.
+A **word** is tagged as an integer of 64 bits, a procedure, a label, an array, a reference or a
+routine. All but an integer belong to a frame, and trap with `frame_ended` if they're used after it
+has ended. References and routines are *indirect*: they can be arguments and answers, but can't be
+stored. Loading or storing a parameter that holds one goes through it.
 
 A **frame** has a mark, then its parameters and other variables, and then its operands. The mark
 says where to return to and which frame encloses it. Variables that aren't parameters start unset,
@@ -103,27 +106,59 @@ An **instruction** is an opcode byte and then its fields, which are little-endia
 | 43 | `procedure address` | Pushes a procedure, tied to the frame that `call` would use here. |
 | 44 | `apply count` | Pops a procedure, and calls it with that many arguments. |
 | 45 | `routine address` | Like `procedure`, for one without parameters that each read or write will call. |
+| 50 | `array count` | Pops `count` pairs of bounds, pushed first dimension first, lower before upper. Makes an array of unset elements, and pushes it. |
+| 51 | `element count` | Pops `count` subscripts, pushed first dimension first, and then an array. Pushes a reference to that element. |
+| 52 | `bounds count` | Pops an array. Pushes the lower and then the upper bound of dimension `count`, counting from 1. |
+| 53 | `copy` | Pops an array. Pushes a new one with the same bounds and the same words, unset ones included. |
 
 All the code is checked before any runs. An `address` has to be the start of an instruction. For
-`call`, `procedure` and `routine` that's a `begin` at level 1 or deeper.
+`call`, `procedure` and `routine` that's a `begin` at level 1 or deeper. The count of an `array`,
+an `element` or a `bounds` can't be 0.
 
 A routine's answer is read or written in its turn. So one that stands for `a[i]` answers with a
 reference, and writing to one that answers with a plain value traps. `trap.message` explains each
 trap, and processor.stet lists them.
 
+### Arrays
+Bounds are any integers, and are inclusive. If any upper bound is below its lower, the array has no
+elements. An array can be stored, passed and returned, which shares its elements. It belongs to the
+frame that ran `array` or `copy`, and lasts until that frame ends, surviving a `go_to` into it. Until
+then, each bound and each element counts as one of the machine's words.
+
+An element holds whatever can be stored in a variable. Its reference works as any other, except that
+`index` on it traps with `wrong_kind`.
+
+The four instructions check for traps in this order:
+1. `missing_operand` or `wrong_kind`, as each operand is popped.
+2. `frame_ended`, if the array's frame has ended.
+3. `wrong_dimensions`, for too few or too many subscripts, or a dimension that isn't there.
+4. `out_of_bounds`, if any subscript is outside its own dimension.
+5. `out_of_words`, if what's made and pushed doesn't fit once the operands are popped.
+
+In both chains, a frame's `arrays` are in the order made, each with its `bounds` and its `elements`,
+the last subscript varying fastest. An array word is reported as `:array(ArrayId { frame, place })`,
+with its frame's serial and its place in that list. An element's reference is reported as
+`:element(Element { array, place })`. Places count from 0.
+
 ### Cycles
 A memory cycle reads or writes one variable or one mark, and `cycles().memory()` adds those up.
 `instructions` and `register_loads` are counted beside them. Once the instructions and the memory
-cycles add up to 2^60, the machine traps with `out_of_cycles`.
+cycles add up to 2^60, the machine traps with `out_of_cycles`. Bounds and elements count as
+variables.
 
 | Work | Cycles |
 |-|-|
 | `load` or `store` of a plain variable, at any level | 1 variable read or write |
 | `reference`, `index`, or finding that a parameter is indirect | 1 variable read |
-| Using a procedure, label, reference or routine | 1 mark read, to see that its frame is live, and then the work itself |
+| Using a procedure, label, array, reference or routine | 1 mark read, to see that its frame is live, and then the work itself |
 | Entering a frame | 1 mark write, and 1 write for each of its variables |
 | `leave` | 1 mark read |
 | Loading a scope register, other than a new frame's own | 1 mark read |
+| `array` | 1 write for each bound and element |
+| `element`, after its mark read | 1 read for each bound |
+| `bounds`, after its mark read | 2 reads |
+| `copy`, after its mark read | 1 read and 1 write for each bound and element |
+| Any of those four that traps | Only its mark read, if it got that far |
 
 ## What's proved
 These hold for any code, arguments and limits. Those about instructions are claims on
@@ -131,9 +166,9 @@ These hold for any code, arguments and limits. Those about instructions are clai
 
 **No crash or hang**
 - No call of the package panics or runs forever. That covers `Machine.new`, `run`, the reports and
-  the assembler. It assumes that your own memory doesn't run out: the stack stays within `Limits`,
-  but only `max_instructions` limits the results. To rely on this in your own proofs, put
-  `must not panic` in the file that calls the package, as slow/caller.sh does.
+  the assembler. It assumes that your own memory doesn't run out: the stack and the arrays stay
+  within `Limits`, but only `max_instructions` limits the results. To rely on this in your own
+  proofs, put `must not panic` in the file that calls the package, as slow/caller.sh does.
 - `run` starts each instruction where the last one left off, and counts it once. It runs exactly as
   many as it was allowed, unless the program halts or traps first, which is final.
 - Code that the decoder accepts starts exactly when it has all its arguments and its variables fit.
@@ -169,7 +204,20 @@ These hold for any code, arguments and limits. Those about instructions are clai
   same frame. Both pass on an indirect parameter, and succeed if they're valid and there's room.
 - `output` adds its integer to the results, and nothing else changes them.
 - `call_chain` and `scope_chain` report the right frames, with their serials, levels, enclosing
-  frames and integers.
+  frames and integers, and their arrays' bounds and integers.
+
+**Arrays**
+- `array` and `copy` give the running frame a new array exactly when their operands are valid and it
+  fits, even if its size is beyond 64 bits. It has the right bounds, its elements are unset or the
+  original's, and the waiting operands stay as they were. `bounds` pushes the right pair.
+- Given a live array and the right number of subscripts, `element` traps exactly when one is outside
+  its own dimension. Otherwise it refers to their element, and no other subscripts lead there.
+- Reading through that reference pushes the element unchanged. Writing through it changes just that
+  element, and nothing else changes an array's elements or bounds.
+- A frame keeps all its arrays while it lasts, and their words are free once it has ended. Using an
+  array or an element's reference traps with `frame_ended` exactly when its frame has ended.
+- When they succeed, the four instructions cost the totals under [Cycles](#cycles). So the cost of
+  `element` depends only on the number of dimensions.
 
 ### What's only tested
 - That bytes are decoded to the right instructions, that the right code is refused, and what the
@@ -177,8 +225,8 @@ These hold for any code, arguments and limits. Those about instructions are clai
 - Arithmetic, `push`, `drop`, `duplicate`, jumps within a frame, and that an instruction which
   doesn't call, return or jump goes on to the next.
 - That a routine's return doesn't trap when it's valid. Also which trap is reported and at what
-  address, apart from `frame_ended` above.
-- The other memory cycles, and the addresses and other words in a reported frame.
+  address, apart from `frame_ended` above and the array instructions' traps 3 to 5.
+- The other memory cycles, and the addresses and other words in a reported frame or array.
 - That `results`, `cycles` and `address` pass on what the processor has, and that the results and
   the cycles start from nothing.
 - That the assembler's memory is in proportion to its text.
@@ -188,10 +236,12 @@ machine that has no scope registers, and with a plain check of which code to ref
 and sums are still checked at run time, but those checks are proved never to fail.
 
 ## Speed
-Reaching a variable reads one register, and an outward jump takes no longer for ending more frames.
-On one core of a shared Xeon server, the best of six runs of bench/main.stet did about 440 million
-instructions a second in a loop, whether that was at level 1 or 31. It did 340 million on calls and
-routines, and 180 million on man or boy for k = 22, which is millions of frames deep. Some runs were
-half as fast.
+Reaching a variable reads one register, and reaching an element takes no search. An outward jump
+takes no longer for ending more frames or arrays.
+
+On one core of a shared server, the best of six runs of bench/main.stet did about 570 million
+instructions a second in a loop, whether that was at level 1 or 31. It did 360 million on calls and
+routines, 310 million on a matrix product, and 190 million on man or boy for k = 22, which is
+millions of frames deep. A busy server can be half as fast.
 
     stet build bench/main.stet -o tmp/bench && tmp/bench

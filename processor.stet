@@ -64,7 +64,7 @@ pub data Limits { words: u32 = 1 << 24, frames: u32 = 1 << 22 }
 pub type Count = Int where 0 <= it < 1 << 61
 
 // No instruction starts once the instructions and the memory cycles add up to this, so that no
-// count can overflow. That takes decades.
+// count can overflow. That takes years.
 pub const work_limit = 1 << 60
 
 // More than any instruction does. The most is an `array` or a `copy` that fills the largest memory.
