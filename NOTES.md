@@ -1,14 +1,12 @@
 # Notes
 
 ## Open questions
-- **Which bound does `bounds` leave on top?** The ticket on arrays disagrees with itself. Its table
-  says "pushes the lower and then the upper", so `bounds 2 | output | output` on 1:3 gives [3, 1],
-  but its case 1 expects [1, 3]. Here the table wins, since that's the order that `array` takes, and
-  so `bounds 1 | array 1` makes an array of the same shape. The rest of case 1 holds as written.
-- **May `index` pass on an element's reference that a parameter holds?** The ticket says that `index`
-  never reaches an element, and also that an element's reference works as any other. Here `index`
-  that lands on such a parameter pushes the reference that it holds, as `reference` would. It can't
-  move from there to another element.
+- **What should `tail_call` do with a procedure that's nested directly inside the running one?** The
+  ticket lets it name any procedure that `call` can, but this one's enclosing frame is the very frame
+  that's given up. Running it would break rules 2 and 3, and keeping the frame would make the call
+  chain longer. Here the code is accepted, and the instruction traps with `frame_ended`. That's
+  checked after the ticket's four traps, and like them it costs no cycles and leaves the frames as
+  they were. A compiler has to use `call` and `leave` for such a procedure.
 
 ## Rules that must always hold
 1. A passed procedure sees the variables of the place where it was created, whoever calls it.
@@ -25,6 +23,10 @@
 9. An array keeps its contents while its frame lives. Afterwards, using it or an element's reference
    traps, even if another array has taken its place.
 10. Reaching an element costs the same whatever the array's size, the number of arrays, or the depth.
+11. A procedure that repeats itself by tail calls needs no more frames or words for a million rounds
+    than for two.
+12. After any number of tail calls, the answer reaches the original caller once, with its waiting
+    operands as they were.
 
 ## Other rules
 - A memory cycle is one read or write of a variable or of a frame's mark. Bounds and elements count
@@ -40,6 +42,12 @@
   distance may be negative. It traps on a routine, so a row of variables is passed by reference.
 - `index` on an element's reference traps with `wrong_kind` and reads no mark, even if the array's
   frame has ended.
+- `index` that lands on a parameter holding an element's reference passes it on. It can't move from
+  there to another element.
+- `bounds` leaves the upper bound on top, so `bounds 2 | output | output` on 1:3 gives [3, 1].
+- A tail call ends the running frame, and the procedure gets a new one with the next serial, even if
+  it's the same procedure. So its own scope register counts as loaded. An argument that belongs to
+  the old frame is passed as it is, and traps with `frame_ended` when it's used.
 - The machine doesn't know which procedure a piece of code belongs to. A compiler has to keep its
   jumps inside their procedure, and call only procedures that are in scope.
 - An array isn't indirect, so `read` pushes it as it is, and `write` to it traps with
