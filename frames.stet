@@ -103,6 +103,21 @@ pub inline fn FrameStack.enter(edit self, enclosing: u32, call: Call) {
   @frames.push(Frame { serial: @calls, enclosing, level, call })
 }
 
+// Ends the running frame, and starts one at `level` in its place. The frame that encloses the new
+// one is visible already, so only the new one's own register is loaded.
+pub inline fn FrameStack.replace_running(edit self, level: Level, call: Call) {
+  require 1 <= level <= @level
+  require @calls <= @register_loads < Int.max_value()
+
+  position = @frames.size - 1
+  enclosing = @registers[level - 1].frame
+  @register_loads += 1
+  @registers[level] = Register { frame: u32(position), start: call.start, end: call.end }
+  @level = level
+  @calls += 1
+  @frames[position] = Frame { serial: @calls, enclosing, level, call }
+}
+
 // Ends every frame above the one at `position`. A return ends one, and an outward jump any number.
 pub inline fn FrameStack.unwind_to(edit self, position: u32) {
   require position < @frames.size

@@ -38,3 +38,16 @@ test "a frame that has ended isn't mistaken for the one in its place" {
   stack.enter(0, empty_call)
   expect stack.visible(1).position == ended.position and not stack.is_live(ended)
 }
+
+test "a frame that replaces the running one loads one register, and ends it" {
+  var stack = stack_of([0, 1, 2, 1, 4, 3])
+  expect stack.held() == [0, 1, 2, 3, 6] and stack.register_loads == 8
+  ended = stack.visible(4)
+  level: Level = each(1, 2, 3, 4)
+  stack.replace_running(level, empty_call)
+  expect stack.held() == [0, 1, 2, 3][..level] + [6] and stack.register_loads == 9
+  expect stack.frames.size == 7 and not stack.is_live(ended)
+
+  stack.unwind_to(5)
+  expect stack.held() == [0, 1, 4, 5]
+}
