@@ -106,18 +106,35 @@ An **instruction** is an opcode byte and then its fields, which are little-endia
 | 43 | `procedure address` | Pushes a procedure, tied to the frame that `call` would use here. |
 | 44 | `apply count` | Pops a procedure, and calls it with that many arguments. |
 | 45 | `routine address` | Like `procedure`, for one without parameters that each read or write will call. |
+| 46 | `tail_call address` | Calls a procedure as `call` does, but ends the running frame and reuses its place. |
 | 50 | `array count` | Pops `count` pairs of bounds, pushed first dimension first, lower before upper. Makes an array of unset elements, and pushes it. |
 | 51 | `element count` | Pops `count` subscripts, pushed first dimension first, and then an array. Pushes a reference to that element. |
 | 52 | `bounds count` | Pops an array. Pushes the lower and then the upper bound of dimension `count`, counting from 1. |
 | 53 | `copy` | Pops an array. Pushes a new one with the same bounds and the same words, unset ones included. |
 
 All the code is checked before any runs. An `address` has to be the start of an instruction. For
-`call`, `procedure` and `routine` that's a `begin` at level 1 or deeper. The count of an `array`,
-an `element` or a `bounds` can't be 0.
+`call`, `tail_call`, `procedure` and `routine` that's a `begin` at level 1 or deeper. The count of an
+`array`, an `element` or a `bounds` can't be 0.
 
 A routine's answer is read or written in its turn. So one that stands for `a[i]` answers with a
 reference, and writing to one that answers with a plain value traps. `trap.message` explains each
 trap, and processor.stet lists them.
+
+### Tail calls
+`tail_call` gives up the running frame's variables, remaining operands and arrays, and their words
+are free for the procedure. The call chain gets no longer, so a loop can be written as recursion. The
+answer goes where the running frame's would have gone, and if that's a routine's frame, it's read or
+written in its turn.
+
+The new frame has a new serial, and the old one has ended. So an argument that belongs to the old
+one, such as its array or a reference to its variable, traps with `frame_ended` when it's used.
+
+It checks for traps in this order. They cost no cycles, and leave the frames as they were.
+1. `no_caller`, in the main program.
+2. `no_such_level` and then `missing_operand`, as for `call`.
+3. `out_of_words`, if the new variables don't fit once the running frame's words are free.
+4. `frame_ended`, if the procedure is nested directly inside the running one, since it needs the
+   frame that would end. Use `call` for that.
 
 ### Arrays
 Bounds are any integers, and are inclusive. If any upper bound is below its lower, the array has no
@@ -153,6 +170,7 @@ variables.
 | Using a procedure, label, array, reference or routine | 1 mark read, to see that its frame is live, and then the work itself |
 | Entering a frame | 1 mark write, and 1 write for each of its variables |
 | `leave` | 1 mark read |
+| `tail_call` | 1 mark read, and then entering a frame |
 | Loading a scope register, other than a new frame's own | 1 mark read |
 | `array` | 1 write for each bound and element |
 | `element`, after its mark read | 1 read for each bound |

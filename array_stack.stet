@@ -99,6 +99,12 @@ pub fn ArrayStack.add_copy(edit self, array: Int) {
   @elements.copy_items(original.start, start, original.size)
 }
 
+// How many words the oldest `count` arrays take.
+pub fn ArrayStack.words_in_oldest(self, count: u32) -> Int {
+  next = @descriptors.get(count) else return @word_count
+  2 * Int(next.first_bounds) + next.start
+}
+
 // Keeps the oldest `count` arrays. It takes no longer for ending more.
 pub fn ArrayStack.truncate(edit self, count: u32) {
   claim @descriptors.size == min(count, old @descriptors.size) and @is_start_of(old self)

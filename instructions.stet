@@ -42,6 +42,7 @@ pub table Opcode | byte: u8 | fields: [Field] {
   procedure      | 0x43     | [:target]
   apply          | 0x44     | [:count]
   routine        | 0x45     | [:target]
+  tail_call      | 0x46     | [:target]
   array          | 0x50     | [:count]
   element        | 0x51     | [:count]
   bounds         | 0x52     | [:count]
@@ -175,7 +176,7 @@ fn find_target(source: Instruction, all: [Instruction], addresses: [u32]) -> Int
   if position == all.size or addresses[position] != source.operand { fail :not_an_instruction }
 
   target = all[position]
-  if source.opcode is :call | :procedure | :routine
+  if source.opcode is :call | :tail_call | :procedure | :routine
       and (target.opcode is not :begin or target.level == 0) {
     fail :not_a_procedure
   }
@@ -195,7 +196,7 @@ pub spec fn is_runnable(all: [Instruction]) -> Bool {
 pub spec fn has_valid_fields(instruction: Instruction, all: [Instruction]) -> Bool {
   match instruction.opcode {
     :jump | :jump_if_zero | :label => 0 <= instruction.operand < all.size
-    :call | :procedure | :routine => is_procedure(instruction.operand, all)
+    :call | :tail_call | :procedure | :routine => is_procedure(instruction.operand, all)
     :array => instruction.count > 0
     else => true
   }

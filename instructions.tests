@@ -50,6 +50,8 @@ test defect_after_main {
   [0x41, 0, 0, 0, 0]  => :not_a_procedure
   [0x41, 5, 0, 0, 0]  => :not_a_procedure
   [0x43, 5, 0, 0, 0]  => :not_a_procedure
+  [0x46, 5, 0, 0, 0]  => :not_a_procedure
+  [0x46, 6, 0, 0, 0]  => :not_an_instruction
 }
 
 test "an instruction that's cut short anywhere is refused" {

@@ -674,6 +674,7 @@ inline fn Processor.execute(edit self, instruction: Instruction) -> Int fails Ha
     :write => return @write(@pop())
     :begin => fail Trap.ran_past_end
     :call => return @call(instruction.operand)
+    :tail_call => return @tail_call(instruction.operand)
     :leave => return @leave()
     :procedure => @push(:procedure(@close_over(instruction.operand)))
     :apply => return @apply(instruction.count)
@@ -955,6 +956,36 @@ inline fn Processor.enter(edit self, procedure: Int, enclosing: u32, purpose: Pu
     purpose,
   })
 
+  procedure + 1
+}
+
+// The arguments move down to where the running frame's variables start. The new frame keeps the
+// rest of its mark, so it answers the same caller in the same way.
+inline fn Processor.tail_call(edit self, procedure: Int) -> Int fails Trap {
+  proved require is_procedure(procedure, @instructions) and @counts_fit()
+
+  running = @stack.frames.size - 1
+  if running == 0 { fail :no_caller }
+
+  header = @instructions[procedure]
+  if header.level - 1 > @stack.level { fail :no_such_level }
+  if @operand_count() < header.count { fail :missing_operand }
+
+  call = @stack.frames[running].call
+  parameters_end = Int(call.start) + header.count
+  end = parameters_end + header.words
+  if end + @arrays.words_in_oldest(call.first_array) > @limits.words { fail :out_of_words }
+
+  // A procedure that's nested in the running frame can't run once that has ended.
+  if header.level > @stack.level { fail :frame_ended }
+
+  @words.copy_items(@words.size - header.count, call.start, header.count)
+  @words.truncate(parameters_end)
+  if header.words > 0 { @words.grow_by(header.words, :unset) }
+  @arrays.truncate(call.first_array)
+  @counted.mark_reads += 1
+  @counted.variable_writes += end - call.start
+  @stack.replace_running(header.level, Call { ..call, end: u32(end), procedure: u32(procedure) })
   procedure + 1
 }
 

@@ -94,6 +94,7 @@ fn Plain.execute(edit self) fails Trap {
       @enter(procedure, :asked)
     }
     0x45 => @push(:routine(@named_procedure()))
+    0x46 => @tail_call()
     0x50 => @make_array(@field(1))
     0x51 => @select_element(@field(1))
     0x52 => {
@@ -267,28 +268,53 @@ fn Plain.named_procedure(edit self) -> Destination fails Trap {
 }
 
 fn Plain.enter(edit self, procedure: Destination, reason: Reason) fails Trap {
+  frame = @new_frame(procedure)
+  if @live.size == @limits.frames { fail :out_of_frames }
+  @check_room(frame.variables.size)
+  @start(Activation { frame, reason, called_from: @address, return_to: @next }, @scopes())
+}
+
+// Pops the arguments.
+fn Plain.new_frame(edit self, procedure: Destination) -> Frame fails Trap {
   locals = @code.load_le16(procedure.address + 3)
   var variables = List.filled(locals, Value.unset)
   for _ in 0..@code[procedure.address + 2] { variables.insert(0, @pop()) }
-  if @live.size == @limits.frames { fail :out_of_frames }
-  @check_room(variables.size)
 
-  frame = Frame {
+  Frame {
     serial: @all.size,
     level: @code[procedure.address + 1],
     enclosing: procedure.frame,
     procedure: procedure.address,
     variables,
   }
+}
 
-  before = @scopes()
-  @live.push(frame.serial)
-  @all.push(Activation { frame, reason, called_from: @address, return_to: @next })
-  @next = procedure.address + 5
-  @cycles.variable_writes += variables.size
+// `before` is the chain that the registers held.
+fn Plain.start(edit self, activation: Activation, before: [Int]) {
+  @live.push(activation.frame.serial)
+  @all.push(activation)
+  @next = activation.frame.procedure + 5
+  @cycles.variable_writes += activation.frame.variables.size
   @cycles.mark_writes += 1
   @cycles.register_loads += @differences_from(before)
   @cycles.mark_reads += @differences_from(before) - 1
+}
+
+// Works on a copy of the machine, since a trap leaves everything as it was.
+fn Plain.tail_call(edit self) fails Trap {
+  if @live.size == 1 { fail :no_caller }
+  procedure = @named_procedure()
+
+  var after = copy self
+  frame = after.new_frame(procedure)
+  ended = @all[@running()]
+  _ = after.live.pop()
+  after.check_room(frame.variables.size)
+  if not after.live.has(procedure.frame) { fail :frame_ended }
+
+  after.cycles.mark_reads += 1
+  after.start(Activation { ..ended, frame, operands: [] }, @scopes())
+  self = after
 }
 
 fn Plain.resume(edit self, serial: Int) {

@@ -9,7 +9,7 @@ fn size_of(opcode: u8) -> Int? {
     0x00 | 0x01 | 0x03 | 0x04 | 0x10..=0x16 | 0x23 | 0x33..=0x35 | 0x42 | 0x53 => 1
     0x44 | 0x50..=0x52 => 2
     0x30..=0x32 => 4
-    0x20 | 0x21 | 0x40 | 0x41 | 0x43 | 0x45 => 5
+    0x20 | 0x21 | 0x40 | 0x41 | 0x43 | 0x45 | 0x46 => 5
     0x22 => 6
     0x02 => 9
     else => none
@@ -40,7 +40,7 @@ fn plain_refusal(code: [u8]) -> InvalidCode? {
 }
 
 fn target_defect(bytes: [u8], instructions: Map<Int, List<u8>>) -> Defect? {
-  if bytes[0] is not 0x20..=0x22 | 0x41 | 0x43 | 0x45 { return none }
+  if bytes[0] is not 0x20..=0x22 | 0x41 | 0x43 | 0x45 | 0x46 { return none }
   target = instructions.get(Int(bytes.load_le32(bytes.size - 4))) else return :not_an_instruction
   if bytes[0] is 0x20..=0x22 { return none }
   if target is not [0x40, 1..=31, ..] { return :not_a_procedure }

@@ -1,0 +1,126 @@
+import scopemachine { Cycles, InvalidCode, Limits, Trap }
+import ./helpers { finished, loaded, results_of, serials, trap_of }
+
+const sum = """
+  begin 0 1 0 | load 0 0 | push 0 | call sum | output | halt
+  sum: begin 1 2 0
+    load 1 0 | jump_if_zero done
+    load 1 0 | push 1 | subtract | load 1 1 | load 1 0 | add | tail_call sum
+    done: load 1 1 | leave
+  """
+
+fn results_within(limits: Limits, source: Str, arguments: [Int] = []) -> List<Int> {
+  var machine = loaded(source, arguments, limits)
+  expect machine.run(100_000_000) == :halted
+  copy machine.results()
+}
+
+test "five million rounds need no more frames or words than two" {
+  (rounds, total) = each((2, 3), (5_000_000, 12_500_002_500_000))
+  expect results_within(Limits { frames: 2, words: 6 }, sum, [rounds]) == [total]
+}
+
+test "a tail call costs a mark read, and then what a call costs" {
+  machine = finished(sum, [3])
+  expect machine.results() == [6]
+  expect machine.cycles() == Cycles {
+    instructions: 36,
+    register_loads: 4,
+    variable_reads: 15,
+    variable_writes: 8,
+    mark_reads: 4,
+    mark_writes: 4,
+  }
+}
+
+test "frames of different sizes take turns, while the caller's operand waits" {
+  source = """
+    begin 0 1 0 | push 100 | load 0 0 | call even | add | output | halt
+    even: begin 1 1 0
+      load 1 0 | jump_if_zero yes | push 55 | load 1 0 | push 1 | tail_call odd
+      yes: push 1 | leave
+    odd: begin 1 2 3
+      load 1 0 | load 1 1 | subtract | duplicate | jump_if_zero no
+      push 1 | subtract | tail_call even
+      no: leave
+    """
+
+  expect results_within(Limits { frames: 2 }, source, [1000]) == [101]
+  expect results_within(Limits { frames: 2 }, source, [1001]) == [100]
+}
+
+test "an inner procedure keeps its enclosing frame, and can hand over to an outer one" {
+  source = """
+    begin 0 0 0 | call p | output | halt
+    p: begin 1 0 1 | push 0 | store 1 0 | push 4 | call step | load 1 0 | output | leave
+    step: begin 2 1 0
+      load 2 0 | jump_if_zero last
+      load 1 0 | load 2 0 | add | store 1 0 | load 2 0 | push 1 | subtract | tail_call step
+      last: load 1 0 | tail_call double
+    double: begin 1 1 0 | load 1 0 | duplicate | add | leave
+    """
+
+  expect results_within(Limits { frames: 3 }, source) == [10, 20]
+}
+
+test "a routine hands over to a procedure, whose answer is written and read" {
+  source = """
+    begin 0 0 2 | routine r | call p | halt
+    r: begin 1 0 0 | push 1 | tail_call pick
+    pick: begin 1 1 0 | reference 0 0 | load 1 0 | index | leave
+    p: begin 1 1 0 | push 42 | store 1 0 | load 1 0 | output | push 0 | leave
+    """
+
+  var machine = finished(source, [], Limits { frames: 3 })
+  expect machine.run(0) == :halted and machine.results() == [42]
+  expect machine.call_chain()[0].variables == [:unset, :integer(42)]
+}
+
+test "each round's array is given up" {
+  source = """
+    begin 0 0 0 | push 1000 | call p | output | halt
+    p: begin 1 1 0
+      push 1 | push 100 | array 1 | drop
+      load 1 0 | jump_if_zero done | load 1 0 | push 1 | subtract | tail_call p
+      done: push 7 | leave
+    """
+
+  expect results_within(Limits { words: 105 }, source) == [7]
+}
+
+const to_a_larger_frame = """
+  begin 0 0 0 | call p | halt
+  p: begin 1 0 3 | push 8 | store 1 1 | push 9 | tail_call q
+  q: begin 1 1 4 | load 1 1 | leave
+  """
+
+test "nothing is left over in the variables, and only the new ones have to fit" {
+  var machine = finished(to_a_larger_frame, [], Limits { words: 5 })
+  expect machine.run(0) == :trapped(:unset_variable) and machine.address() == 48
+  expect machine.call_chain()[1].variables == [:integer(9), :unset, :unset, :unset, :unset]
+}
+
+test "if they don't fit, the running frame stays as it was" {
+  var machine = finished(to_a_larger_frame, [], Limits { words: 4 })
+  expect machine.run(0) == :trapped(:out_of_words) and machine.address() == 38
+  expect machine.call_chain()[1].variables == [:unset, :integer(8), :unset]
+}
+
+const calls_q = "begin 0 0 0 | push 5 | call p | halt | p: begin 1 0 0 | tail_call q"
+
+test trap_of {
+  "begin 0 0 0 | tail_call p | p: begin 1 0 0 | push 0 | leave" => :no_caller
+  "{calls_q} | q: begin 1 1 0 | push 0 | leave"                 => :missing_operand
+  "{calls_q} | q: begin 3 1 0 | push 0 | leave"                 => :no_such_level
+}
+
+test "its address is checked as a call's is" {
+  source = "begin 0 0 0 | push 5 | call p | halt | p: begin 1 0 0 | {each("call", "tail_call")} 0"
+  expect loaded(source) fails InvalidCode { address: 25, defect: :not_a_procedure }
+}
+
+test "a procedure that's nested in the running one traps, since its enclosing frame would end" {
+  var machine = finished("{calls_q} | q: begin 2 0 0 | push 0 | leave")
+  expect machine.run(0) == :trapped(:frame_ended) and machine.address() == 25
+  expect serials(machine.scope_chain()) == [0, 1]
+}
