@@ -124,3 +124,106 @@ test "a procedure that's nested in the running one traps, since its enclosing fr
   expect machine.run(0) == :trapped(:frame_ended) and machine.address() == 25
   expect serials(machine.scope_chain()) == [0, 1]
 }
+
+// Each line has the faults of all those below it.
+test "the traps come in order, cost no cycles, and leave the frames as they were" {
+  (first, header, trap) = each(
+    ("jump inside", "3 3 9", Trap.no_caller),
+    ("call p", "3 3 9", Trap.no_such_level),
+    ("call p", "2 3 9", Trap.missing_operand),
+    ("call p", "2 2 9", Trap.out_of_words),
+    ("call p", "2 2 0", Trap.frame_ended),
+  )
+
+  source = """
+    begin 0 0 0 | {first}
+    p: begin 1 0 1 | inside: push 1 | push 2 | array 1 | push 3 | tail_call q
+    q: begin {header} | halt
+    """
+
+  var machine = loaded(source, [], Limits { words: 10 })
+  expect machine.run(5) == :ready
+  before = copy machine
+  expect machine.run(1) == :trapped(trap) and machine.address() == before.address()
+  expect machine.cycles() == Cycles { ..before.cycles(), instructions: 6 }
+  expect machine.call_chain() == before.call_chain()
+  expect machine.scope_chain() == before.scope_chain()
+}
+
+// Each pushes a word that belongs to the frame at `level`, and then uses it as a parameter.
+fn each_passed_word(level: Int) -> (Text, Text) {
+  each(
+    ("reference {level} 0", "push 1 | store 1 0"),
+    ("routine inner{level}", "load 1 0"),
+    ("procedure inner{level}", "load 1 0 | apply 0"),
+    ("label {level} out", "load 1 0 | go_to"),
+    ("load {level} 0", "load 1 0 | bounds 1"),
+    ("load {level} 0 | push 1 | element 1", "push 1 | store 1 0"),
+  )
+}
+
+test "an argument traps when it's used if it belongs to the frame that was given up, and only then" {
+  level = each(0, 1)
+  (argument, use) = each_passed_word(level)
+  array = "push 1 | push 2 | array 1"
+  source = """
+    begin 0 0 1 | {array} | store 0 0 | call p | out: halt
+    p: begin 1 0 1 | {array} | store 1 0 | {argument} | tail_call q
+    q: begin 1 1 0 | {array} | push 7 | output | {use} | halt
+    inner0: begin 1 0 0 | halt
+    inner1: begin 2 0 0 | halt
+    """
+
+  var machine = finished(source)
+  expect machine.results() == [7]
+  expect machine.run(0) == if level == 0 { :halted } else { :trapped(:frame_ended) }
+}
+
+test "the callers' arrays stay, and still take their words" {
+  source = """
+    begin 0 0 0 | push 1 | push 3 | array 1 | call p
+    p: begin 1 0 0 | push 1 | push 2 | array 1 | tail_call q
+    q: begin 1 0 9 | halt
+    """
+
+  expect trap_of(source, Limits { words: 14 }) == :out_of_words
+  var machine = finished(source, [], Limits { words: 15 })
+  expect machine.run(0) == :halted
+  expect machine.call_chain().map(frame => frame.arrays.size) == [1, 0]
+}
+
+test "the arguments keep their order, even if they overlap the place that they move to" {
+  source = """
+    begin 0 0 0 | call p
+    p: begin 1 0 {each(0..=4)} | push 1 | push 2 | push 3 | tail_call q
+    q: begin 1 3 1 | halt
+    """
+
+  expect finished(source).call_chain()[1].variables
+    == [:integer(1), :integer(2), :integer(3), :unset]
+}
+
+test "a passed procedure's tail call stays in its own chain, and doesn't load the caller's" {
+  machine = finished("""
+    begin 0 0 0 | push 7 | call outer
+    outer: begin 1 1 0 | procedure passed | call other
+    passed: begin 2 0 0 | tail_call sibling
+    sibling: begin 2 0 0 | load 1 0 | output | halt
+    other: begin 1 1 0 | load 1 0 | apply 0
+    """)
+
+  expect machine.results() == [7]
+  expect serials(machine.call_chain()) == [0, 1, 2, 4]
+  expect serials(machine.scope_chain()) == [0, 1, 4]
+  expect machine.cycles().register_loads == 1 + 1 + 2 + 1
+}
+
+test "a trap on the answer is reported at the write that called the routine" {
+  var machine = finished("""
+    begin 0 0 0 | push 1 | routine r | write
+    r: begin 1 0 0 | tail_call three
+    three: begin 1 0 0 | push 3 | leave
+    """)
+
+  expect machine.run(0) == :trapped(:not_a_variable) and machine.address() == 19
+}
