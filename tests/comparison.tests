@@ -4,6 +4,7 @@ import ../assembler { assemble }
 import ./array_generator { random_array_program }
 import ./generator { random_program }
 import ./plain { Plain }
+import ./tail_call_generator { random_tail_call_program }
 
 const max_instructions = 400
 
@@ -118,4 +119,30 @@ test "the programs with arrays reach the cases that matter" {
   for trap in [Trap.frame_ended, :wrong_dimensions, :out_of_bounds, :wrong_kind, :out_of_words] {
     expect traps.has(trap)
   }
+}
+
+test "they agree after every instruction of a program with tail calls, in any memory" (
+  seed: Int,
+  words: u8,
+  frames: u8,
+) {
+  limits = each(Limits {}, Limits { words: u32(words % 64) + 2, frames: u32(frames % 8) + 1 })
+  _ = compared(assemble(random_tail_call_program(seed)), [], limits, 1)
+}
+
+test "the programs with tail calls reach the cases that matter" {
+  var traps = Set<Trap>(), long_runs = 0, runs_with_many_answers = 0
+  for seed in 0..1000 {
+    code = assemble(random_tail_call_program(seed))
+    plain = compared(code, [], Limits { words: 30 }, 50)
+    if plain.status is :trapped(trap) and code[plain.address] == 0x46 { traps.add(trap) }
+    if plain.cycles.instructions >= max_instructions { long_runs += 1 }
+
+    // The main program outputs its waiting operand after each answer.
+    if plain.results.count(number => number == 100) > 2 { runs_with_many_answers += 1 }
+  }
+
+  expect long_runs >= 300 and runs_with_many_answers >= 150
+  expect traps
+    == Set.of([Trap.no_caller, :no_such_level, :missing_operand, :out_of_words, :frame_ended])
 }
