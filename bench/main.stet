@@ -1,4 +1,4 @@
-// Times the machine on loops, calls, routines, deep stacks and arrays.
+// Times the machine on loops, calls, tail calls, routines, deep stacks and arrays.
 import scopemachine { Limits, Machine }
 import scopemachine/assembler { assemble }
 
@@ -13,6 +13,14 @@ const fibonacci = """
     load 1 0 | push 2 | less | jump_if_zero recurse | load 1 0 | leave
     recurse: load 1 0 | push 1 | subtract | call fibonacci
     load 1 0 | push 2 | subtract | call fibonacci | add | leave
+  """
+
+const tail_sum = """
+  begin 0 1 0 | load 0 0 | push 0 | call sum | output | halt
+  sum: begin 1 2 0
+    load 1 0 | jump_if_zero done
+    load 1 0 | push 1 | subtract | load 1 1 | load 1 0 | add | tail_call sum
+    done: load 1 1 | leave
   """
 
 // Sums the numbers up to its argument in the main program's variables, from `depth` levels in.
@@ -31,6 +39,7 @@ fn main() {
   time("a loop at level 1", assemble(nested_loop(1).replace("|", "\n")), 30_000_000)
   time("the same at level 31", assemble(nested_loop(31).replace("|", "\n")), 30_000_000)
   time("Fibonacci", assemble(fibonacci.replace("|", "\n")), 35)
+  time("a sum by tail calls", assemble(tail_sum.replace("|", "\n")), 30_000_000)
   time("Jensen's device", assemble(jensen), 3_000_000)
   time("man or boy", assemble(man_or_boy), 22)
   time("a matrix product", assemble(matrix), 150)

@@ -40,6 +40,31 @@ fn one_jump_leaves_the_deepest_stack() {
   check("marks read", machine.cycles().mark_reads, 1)
 }
 
+// Each round passes the most arguments, and gives up the largest frame and an array.
+fn tail_calls_reuse_the_largest_frame() {
+  source = """
+    begin 0 1 0 | push 100 | {"push 7 | ".repeat(254)} load 0 0 | call p | add | output | halt
+    p: begin 1 255 65535
+      push 1 | push 1000 | array 1 | load 1 254 | jump_if_zero done
+      {"load 1 0 | ".repeat(254)} load 1 254 | push 1 | subtract | tail_call p
+      done: load 1 253 | leave
+    """
+
+  check("answer", run_until(:halted, source, [20_000]).results()[0], 107)
+}
+
+fn a_tail_call_needs_no_frame_on_the_deepest_stack() {
+  source = """
+    begin 0 1 0 | load 0 0 | call dive | output | halt
+    dive: begin 1 1 0
+      load 1 0 | jump_if_zero bottom | load 1 0 | push 1 | subtract | call dive | leave
+      bottom: tail_call last
+    last: begin 1 0 0 | push 7 | leave
+    """
+
+  check("answer", run_until(:halted, source, [limits.frames - 2]).results()[0], 7)
+}
+
 fn the_largest_array_fills_memory() {
   source = "begin 0 1 0 | push 1 | load 0 0 | array 1 | halt"
   size = Int(limits.words) - 4
@@ -86,6 +111,8 @@ fn main() {
   endless_recursion_traps()
   the_largest_frames_fill_memory()
   one_jump_leaves_the_deepest_stack()
+  tail_calls_reuse_the_largest_frame()
+  a_tail_call_needs_no_frame_on_the_deepest_stack()
   the_largest_array_fills_memory()
   the_largest_copy_keeps_its_last_element()
   empty_arrays_fill_memory()
