@@ -109,6 +109,13 @@ pub inline fn FrameStack.replace_running(edit self, level: Level, call: Call) {
   require 1 <= level <= @level
   require @calls <= @register_loads < Int.max_value()
 
+  // The older frames stay, and the new one has a serial that no frame has had before.
+  claim @calls == old @calls + 1 and @level == level
+  claim @frames
+    == (old @frames)[..old @frames.size - 1]
+      + [Frame { serial: @calls, enclosing: (old @registers)[level - 1].frame, level, call }]
+  claim @register_loads == old @register_loads + 1 and loaded_only_what_differs(old self, self)
+
   position = @frames.size - 1
   enclosing = @registers[level - 1].frame
   @register_loads += 1
@@ -238,11 +245,16 @@ spec fn enclosing_at(frames: [Frame], from: Int, level: Int) -> Int {
   enclosing_at(frames, frame.enclosing, level)
 }
 
-// The loads that were counted are the innermost registers, and exactly those have changed.
+// The loads that were counted are the innermost registers, and exactly those have changed, or point
+// to a new frame in the old one's place.
 pub spec fn loaded_only_what_differs(before: FrameStack, after: FrameStack) -> Bool {
   loads = after.register_loads - before.register_loads
   0 <= loads <= after.level and every at in 0..=after.level {
-    (at > after.level - loads) == (at > before.level or after.registers[at] != before.registers[at])
+    position = after.registers[at].frame
+    (at > after.level - loads)
+      == (at > before.level
+        or after.registers[at] != before.registers[at]
+        or after.frames[position].serial != before.frames[position].serial)
   }
 }
 

@@ -330,6 +330,21 @@ inline fn Processor.execute(edit self, instruction: Instruction) -> Int fails Ha
       }
   }
 
+  // A tail call runs inside the frame that a direct call would, but in the running frame's place.
+  claim if opcode is :tail_call and succeeds {
+    header = was.instructions[target]
+    ended = was.stack.running().call
+    call = @stack.running().call
+    @callers() == was.callers()
+      and @stack.running().serial > was.stack.calls
+      and @enclosing_serial() == was.stack.seen_at(header.level - 1).serial
+      and call.procedure == target
+      and call.called_from == ended.called_from
+      and call.purpose == ended.purpose
+      and @has_variables_from(was.words[..ended.start] + was.words[was.words.size - header.count..])
+      and result == target + 1
+  }
+
   // A new procedure, routine or label is tied to a frame that's visible where it's created.
   claim if opcode is :procedure | :routine | :label {
     level = if opcode is :label { instruction.level } else { was.instructions[target].level - 1 }
@@ -449,7 +464,7 @@ inline fn Processor.execute(edit self, instruction: Instruction) -> Int fails Ha
   }
 
   // Nothing else starts or ends a frame.
-  claim opcode is :call | :apply | :go_to | :leave
+  claim opcode is :call | :tail_call | :apply | :go_to | :leave
     or was.accessed(instruction) is some(:routine(_))
     or @stack == was.stack
 
@@ -534,8 +549,8 @@ inline fn Processor.execute(edit self, instruction: Instruction) -> Int fails Ha
     (fails Trap.frame_ended) == not was.stack.has(link.frame)
   }
 
-  // Nothing else changes a variable. The claims above cover a jump and a return.
-  claim opcode is :store | :write | :go_to | :leave
+  // Nothing else changes a variable. The claims above cover a jump, a return and a tail call.
+  claim opcode is :store | :write | :go_to | :leave | :tail_call
     or was.words[..was.stack.running().call.end].is_prefix_of(@words)
 
   // Nor does an instruction that traps.
@@ -963,6 +978,9 @@ inline fn Processor.enter(edit self, procedure: Int, enclosing: u32, purpose: Pu
 // rest of its mark, so it answers the same caller in the same way.
 inline fn Processor.tail_call(edit self, procedure: Int) -> Int fails Trap {
   proved require is_procedure(procedure, @instructions) and @counts_fit()
+  claim if succeeds {
+    @enclosing_serial() == (old @stack).seen_at(@instructions[procedure].level - 1).serial
+  }
 
   running = @stack.frames.size - 1
   if running == 0 { fail :no_caller }
@@ -979,6 +997,7 @@ inline fn Processor.tail_call(edit self, procedure: Int) -> Int fails Trap {
   // A procedure that's nested in the running frame can't run once that has ended.
   if header.level > @stack.level { fail :frame_ended }
 
+  proof @stack.registers_agree(header.level - 1)
   @words.copy_items(@words.size - header.count, call.start, header.count)
   @words.truncate(parameters_end)
   if header.words > 0 { @words.grow_by(header.words, :unset) }
