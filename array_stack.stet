@@ -101,6 +101,10 @@ pub fn ArrayStack.add_copy(edit self, array: Int) {
 
 // How many words the oldest `count` arrays take.
 pub fn ArrayStack.words_in_oldest(self, count: u32) -> Int {
+  proved require count <= @descriptors.size
+  claim result == total_words(@descriptors[..count])
+
+  proof packed_words(@descriptors, @bounds.size, @elements.size, count)
   next = @descriptors.get(count) else return @word_count
   2 * Int(next.first_bounds) + next.start
 }
@@ -179,6 +183,10 @@ pub spec fn volume(bounds: [Bounds]) -> Int {
 
 pub spec fn words_for(bounds: [Bounds]) -> Int { 2 * bounds.size + volume(bounds) }
 
+pub spec fn total_words(arrays: [Descriptor]) -> Int {
+  arrays.sum(array => 2 * array.dimensions + array.size)
+}
+
 pub spec fn is_within(subscripts: [Int], bounds: [Bounds]) -> Bool {
   subscripts.size == bounds.size
     and every at, pair in bounds { pair.lower <= subscripts[at] <= pair.upper }
@@ -250,6 +258,19 @@ spec fn is_packed(all: [Descriptor], bounds_end: Int, elements_end: Int) -> Bool
     starts_at(all, later, all[later].first_bounds, all[later].start)
       and every earlier in 0..later { all[earlier].start + all[earlier].size <= all[later].start }
   }) and starts_at(all, all.size, bounds_end, elements_end)
+}
+
+// The oldest arrays take all the words up to where the next one starts.
+proof fn packed_words(all: [Descriptor], bounds_end: Int, elements_end: Int, count: Int) {
+  require is_packed(all, bounds_end, elements_end), 0 <= count <= all.size
+  claim total_words(all[..count])
+    == if all.get(count) is some(next) {
+      2 * next.first_bounds + next.start
+    } else {
+      2 * bounds_end + elements_end
+    }
+
+  if count > 0 { packed_words(all, bounds_end, elements_end, count - 1) }
 }
 
 // An array starts where the one before it ends.

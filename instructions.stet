@@ -196,7 +196,8 @@ pub spec fn is_runnable(all: [Instruction]) -> Bool {
 pub spec fn has_valid_fields(instruction: Instruction, all: [Instruction]) -> Bool {
   match instruction.opcode {
     :jump | :jump_if_zero | :label => 0 <= instruction.operand < all.size
-    :call | :tail_call | :procedure | :routine => is_procedure(instruction.operand, all)
+    :call | :tail_call | :procedure => is_procedure(instruction.operand, all)
+    :routine => is_procedure(instruction.operand, all) and all[instruction.operand].count == 0
     :array => instruction.count > 0
     else => true
   }

@@ -7,7 +7,8 @@
 // whole word that was just written in parts.
 
 import ./array_stack {
-  ArrayStack, Bounds, Descriptor, element_count, element_place, is_within, row_major, words_for,
+  ArrayStack, Bounds, Descriptor, element_count, element_place, is_within, row_major, total_words,
+  words_for,
 }
 import ./frames { Call, Frame, FrameId, FrameStack, Level, Purpose, loaded_only_what_differs }
 import ./instructions { Instruction, Opcode, is_procedure, is_runnable }
@@ -141,7 +142,8 @@ pub type Processor {
   }
 
 // A link's target is in the code or, for as long as its frame lasts, is a variable of that frame
-// that isn't indirect, or one of its arrays. A procedure's frame is one level out from it.
+// that isn't indirect, or one of its arrays. A procedure's frame is one level out from it, and a
+// routine has no parameters.
 spec fn Word.is_valid(
   self,
   instructions: [Instruction],
@@ -160,6 +162,7 @@ spec fn Word.is_valid(
           and words.get(place) is not some(:reference(_) | :routine(_) | :element(_, _))
       }
     :procedure(link) | :routine(link) => is_procedure(link.target, instructions)
+      and (self is :procedure(_) or instructions[link.target].count == 0)
       and link.frame.serial <= stack.calls
       and if stack.has(link.frame) {
         stack.frames[link.frame.position].level + 1 == instructions[link.target].level
@@ -343,6 +346,45 @@ inline fn Processor.execute(edit self, instruction: Instruction) -> Int fails Ha
       and call.purpose == ended.purpose
       and @has_variables_from(was.words[..ended.start] + was.words[was.words.size - header.count..])
       and result == target + 1
+  }
+
+  // It needs no frame, and only the callers' words and its own variables, however many tail calls
+  // came before it. It never runs a procedure inside the frame that it ends.
+  claim if opcode is :tail_call {
+    header = was.instructions[target]
+    variables = header.count + header.words
+    if was.stack.frames.size == 1 {
+      fails Trap.no_caller
+    } else if header.level - 1 > was.stack.level {
+      fails Trap.no_such_level
+    } else if was.words.size - was.stack.running().call.end < header.count {
+      fails Trap.missing_operand
+    } else if was.callers_words() + variables > was.limits.words {
+      fails Trap.out_of_words
+    } else if header.level - 1 == was.stack.running().level {
+      fails Trap.frame_ended
+    } else {
+      succeeds
+        and @words.size + @arrays.word_count == was.callers_words() + variables
+        and @work() == was.work() + 2 + variables
+    }
+  }
+
+  claim if opcode is :tail_call and fails { @has_memory_of(was) and @work() == was.work() }
+
+  // Whatever runs above a caller that's waiting, it keeps its operands and its share of the memory,
+  // and is still owed the same answer at the same place.
+  claim every position in 1..min(@stack.frames.size, was.stack.frames.size) {
+    before = was.stack.frames[position].call
+    after = @stack.frames[position].call
+    @stack.frames[position - 1] == was.stack.frames[position - 1]
+      and after.called_from == before.called_from
+      and after.purpose == before.purpose
+      and after.start == before.start
+      and after.first_array == before.first_array
+      and every place in was.stack.frames[position - 1].call.end..before.start {
+        @words[place] == was.words[place]
+      }
   }
 
   // A new procedure, routine or label is tied to a frame that's visible where it's created.

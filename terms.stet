@@ -8,6 +8,12 @@ spec fn Processor.top(self) -> Word? {
 
 spec fn Processor.callers(self) -> [Frame] { @stack.frames[..@stack.frames.size - 1] }
 
+// How many words the callers' variables, operands and arrays take.
+spec fn Processor.callers_words(self) -> Int {
+  call = @stack.running().call
+  call.start + total_words(@arrays.descriptors[..call.first_array])
+}
+
 spec fn Processor.enclosing_serial(self) -> Int? {
   @stack.frames.get(@stack.running().enclosing)?.serial
 }
