@@ -2,9 +2,9 @@
 A Stet package that emulates an invented processor for nested procedures, in the spirit of the
 machines that were built for ALGOL 60. Code names a variable by nesting level and offset, and 32
 scope registers point to the visible frame at each level. Procedures and labels can be passed, and
-a parameter can be a routine that's evaluated on every read. Arrays get their bounds at run time, and
-subscripts are checked. You give it instruction bytes, and get back results, frame chains and memory
-cycles.
+a parameter can be a routine that's evaluated on every read. A tail call reuses its frame's place.
+Arrays get their bounds at run time, and subscripts are checked. You give it instruction bytes, and
+get back results, frame chains and memory cycles.
 
 ## Using it
 Add it to a project with `stet add DIR history/scopemachine`, where DIR is this folder.
@@ -195,8 +195,8 @@ These hold for any code, arguments and limits. Those about instructions are clai
 **Scopes**
 - After every call, return and outward jump, the scope registers match the chain of frames that
   enclose the running one, and only the registers that differed were loaded. A register above the
-  running level counts as empty, so it always differs. A routine that answers with another routine
-  counts as a return and then a call.
+  running level counts as empty, so it always differs, as does that of a tail call's new frame. A
+  routine that answers with another routine counts as a return and then a call.
 - `call` runs its procedure inside the frame that's visible one level out. `procedure`, `routine`
   and `label` tie their word to the frame that's visible there, and no other instruction makes or
   alters such a word.
@@ -209,6 +209,17 @@ These hold for any code, arguments and limits. Those about instructions are clai
 - Calling a procedure, jumping to a label, or reading or writing through a routine or a reference
   traps with `frame_ended` exactly when its frame has ended. That goes for a routine's answer too.
   A frame that has ended never counts as live again.
+
+**Tail calls**
+- `tail_call` ends the running frame, and runs its procedure in that place, inside the frame that
+  `call` would use. The arguments are unchanged, the other variables are unset, and it has no arrays.
+- The call chain gets no longer, and the words in use are then just the callers' and the new
+  variables. So a million tail calls leave no more in use than one does.
+- For as long as a caller waits, no instruction changes its operands, the place where it resumes, or
+  whether the answer is to be pushed, read or written. So after any number of tail calls, the one
+  `leave` that ends the last frame answers the original caller.
+- It traps exactly as listed under [Tail calls](#tail-calls), and then changes no memory and costs no
+  cycles. Otherwise it costs the total under [Cycles](#cycles).
 
 **Variables**
 - A level and an offset lead to the variable that following the chain would find, or else trap.
@@ -243,7 +254,8 @@ These hold for any code, arguments and limits. Those about instructions are clai
 - Arithmetic, `push`, `drop`, `duplicate`, jumps within a frame, and that an instruction which
   doesn't call, return or jump goes on to the next.
 - That a routine's return doesn't trap when it's valid. Also which trap is reported and at what
-  address, apart from `frame_ended` above and the array instructions' traps 3 to 5.
+  address, apart from `frame_ended` above, which trap `tail_call` gives, and the array instructions'
+  traps 3 to 5.
 - The other memory cycles, and the addresses and other words in a reported frame or array.
 - That `results`, `cycles` and `address` pass on what the processor has, and that the results and
   the cycles start from nothing.
@@ -259,7 +271,7 @@ takes no longer for ending more frames or arrays.
 
 On one core of a shared server, the best of six runs of bench/main.stet did about 570 million
 instructions a second in a loop, whether that was at level 1 or 31. It did 360 million on calls and
-routines, 310 million on a matrix product, and 190 million on man or boy for k = 22, which is
-millions of frames deep. A busy server can be half as fast.
+routines, 390 million on tail calls, 310 million on a matrix product, and 190 million on man or boy
+for k = 22, which is millions of frames deep. A busy server can be half as fast.
 
     stet build bench/main.stet -o tmp/bench && tmp/bench
