@@ -2,9 +2,9 @@
 
 ## Open questions
 - **What should `tail_call` do with a procedure that's nested directly inside the running one?** The
-  ticket lets it name any procedure that `call` can, but this one's enclosing frame is the very frame
-  that's given up. Running it would break rules 2 and 3, and keeping the frame would make the call
-  chain longer. Here the code is accepted, and the instruction traps with `frame_ended`. That's
+  ticket lets it name any procedure that `call` can, but this one's enclosing frame is the very
+  frame that's given up. Running it would break rules 2 and 3, and keeping the frame would make the
+  call chain longer. Here the code is accepted, and the instruction traps with `frame_ended`. That's
   checked after the ticket's four traps, and like them it costs no cycles and leaves the frames as
   they were. A compiler has to use `call` and `leave` for such a procedure.
 
@@ -22,7 +22,8 @@
 8. Subscripts reach exactly their own element or trap, and writing it changes nothing else.
 9. An array keeps its contents while its frame lives. Afterwards, using it or an element's reference
    traps, even if another array has taken its place.
-10. Reaching an element costs the same whatever the array's size, the number of arrays, or the depth.
+10. Reaching an element costs the same whatever the array's size, the number of arrays, or the
+    depth.
 11. A procedure that repeats itself by tail calls needs no more frames or words for a million rounds
     than for two.
 12. After any number of tail calls, the answer reaches the original caller once, with its waiting

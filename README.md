@@ -122,9 +122,9 @@ trap, and processor.stet lists them.
 
 ### Tail calls
 `tail_call` gives up the running frame's variables, remaining operands and arrays, and their words
-are free for the procedure. The call chain gets no longer, so a loop can be written as recursion. The
-answer goes where the running frame's would have gone, and if that's a routine's frame, it's read or
-written in its turn.
+are free for the procedure. The call chain gets no longer, so a loop can be written as recursion.
+The answer goes where the running frame's would have gone, and if that's a routine's frame, it's
+read or written in its turn.
 
 The new frame has a new serial, and the old one has ended. So an argument that belongs to the old
 one, such as its array or a reference to its variable, traps with `frame_ended` when it's used.
@@ -139,8 +139,8 @@ It checks for traps in this order. They cost no cycles, and leave the frames as 
 ### Arrays
 Bounds are any integers, and are inclusive. If any upper bound is below its lower, the array has no
 elements. An array can be stored, passed and returned, which shares its elements. It belongs to the
-frame that ran `array` or `copy`, and lasts until that frame ends, surviving a `go_to` into it. Until
-then, each bound and each element counts as one of the machine's words.
+frame that ran `array` or `copy`, and lasts until that frame ends, surviving a `go_to` into it.
+Until then, each bound and each element counts as one of the machine's words.
 
 An element holds whatever can be stored in a variable. Its reference works as any other, except that
 `index` on it traps with `wrong_kind`.
@@ -212,14 +212,15 @@ These hold for any code, arguments and limits. Those about instructions are clai
 
 **Tail calls**
 - `tail_call` ends the running frame, and runs its procedure in that place, inside the frame that
-  `call` would use. The arguments are unchanged, the other variables are unset, and it has no arrays.
+  `call` would use. The arguments are unchanged, the other variables are unset, and it has no
+  arrays.
 - The call chain gets no longer, and the words in use are then just the callers' and the new
   variables. So a million tail calls leave no more in use than one does.
 - For as long as a caller waits, no instruction changes its operands, the place where it resumes, or
   whether the answer is to be pushed, read or written. So after any number of tail calls, the one
   `leave` that ends the last frame answers the original caller.
-- It traps exactly as listed under [Tail calls](#tail-calls), and then changes no memory and costs no
-  cycles. Otherwise it costs the total under [Cycles](#cycles).
+- It traps exactly as listed under [Tail calls](#tail-calls), and then changes no memory and costs
+  no cycles. Otherwise it costs the total under [Cycles](#cycles).
 
 **Variables**
 - A level and an offset lead to the variable that following the chain would find, or else trap.
