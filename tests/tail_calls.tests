@@ -11,13 +11,14 @@ const sum = """
 
 fn results_within(limits: Limits, source: Str, arguments: [Int] = []) -> List<Int> {
   var machine = loaded(source, arguments, limits)
-  expect machine.run(100_000_000) == :halted
+  expect machine.run(1_000_000) == :halted
   copy machine.results()
 }
 
 test "five million rounds need no more frames or words than two" {
   (rounds, total) = each((2, 3), (5_000_000, 12_500_002_500_000))
-  expect results_within(Limits { frames: 2, words: 6 }, sum, [rounds]) == [total]
+  var machine = loaded(sum, [rounds], Limits { frames: 2, words: 6 })
+  expect machine.run(100_000_000) == :halted and machine.results() == [total]
 }
 
 test "a tail call costs a mark read, and then what a call costs" {
