@@ -180,13 +180,18 @@ variables.
 
 ## What's proved
 These hold for any code, arguments and limits. Those about instructions are claims on
-`Processor.execute`, and start from the decoded instruction.
+`Processor.execute`. They say what an instruction does once it's decoded, and decoding it rightly is
+only tested. Where they give a cost, what's proved is the total, `cycles().memory()`.
 
 **No crash or hang**
 - No call of the package panics or runs forever. That covers `Machine.new`, `run`, the reports and
-  the assembler. It assumes that your own memory doesn't run out: the stack and the arrays stay
-  within `Limits`, but only `max_instructions` limits the results. To rely on this in your own
-  proofs, put `must not panic` in the file that calls the package, as slow/caller.sh does.
+  the assembler. To rely on this in your own proofs, put `must not panic` in the file that calls the
+  package, as slow/caller.sh does.
+  - It assumes that your own memory doesn't run out. The stack and the arrays stay within `Limits`,
+    but only `max_instructions` limits the results.
+  - A run can still be slow, since one `array` or `copy` can fill the machine's memory. With the
+    default limits, a million instructions can take hours. For code that you don't trust, lower
+    `Limits.words`, or run a few instructions at a time and watch `cycles()`.
 - `run` starts each instruction where the last one left off, and counts it once. It runs exactly as
   many as it was allowed, unless the program halts or traps first, which is final.
 - Code that the decoder accepts starts exactly when it has all its arguments and its variables fit.
@@ -194,12 +199,14 @@ These hold for any code, arguments and limits. Those about instructions are clai
 
 **Scopes**
 - After every call, return and outward jump, the scope registers match the chain of frames that
-  enclose the running one, and only the registers that differed were loaded. A register above the
-  running level counts as empty, so it always differs, as does that of a tail call's new frame. A
-  routine that answers with another routine counts as a return and then a call.
-- `call` runs its procedure inside the frame that's visible one level out. `procedure`, `routine`
-  and `label` tie their word to the frame that's visible there, and no other instruction makes or
-  alters such a word.
+  enclose the running one.
+- Only the registers that differ are loaded. One above the running level counts as empty, so it
+  always differs, as does that of a tail call's new frame. A routine that answers with another
+  routine counts as a return and then a call.
+- `call` runs its procedure inside the frame that's visible one level out from that procedure.
+  Nothing checks that the procedure was declared there, so a compiler has to.
+- `procedure` and `routine` tie their word to the frame that `call` would use, and `label` to the
+  one that's visible at its level. No other instruction makes or alters such a word.
 - `apply` runs a procedure directly inside the frame that it's tied to. Like `call`, it hands over
   the arguments unchanged, and succeeds whenever the call is valid and there's room.
 - `leave` resumes the caller just after its call, with the answer. `go_to` resumes in its label's
@@ -244,8 +251,9 @@ These hold for any code, arguments and limits. Those about instructions are clai
   its own dimension. Otherwise it refers to their element, and no other subscripts lead there.
 - Reading through that reference pushes the element unchanged. Writing through it changes just that
   element, and nothing else changes an array's elements or bounds.
-- A frame keeps all its arrays while it lasts, and their words are free once it has ended. Using an
-  array or an element's reference traps with `frame_ended` exactly when its frame has ended.
+- A frame keeps all its arrays while it lasts, and their words are free once it has ended.
+- `element`, `bounds`, `copy`, and reading or writing an element trap with `frame_ended` exactly
+  when the array's frame has ended.
 - When they succeed, the four instructions cost the totals under [Cycles](#cycles). So the cost of
   `element` depends only on the number of dimensions.
 
@@ -254,10 +262,13 @@ These hold for any code, arguments and limits. Those about instructions are clai
   assembler writes.
 - Arithmetic, `push`, `drop`, `duplicate`, jumps within a frame, and that an instruction which
   doesn't call, return or jump goes on to the next.
-- That a routine's return doesn't trap when it's valid. Also which trap is reported and at what
-  address, apart from `frame_ended` above, which trap `tail_call` gives, and the array instructions'
-  traps 3 to 5.
-- The other memory cycles, and the addresses and other words in a reported frame or array.
+- Whether a routine's answer traps, other than with `frame_ended`. That includes accepting a valid
+  answer, and refusing to read an unset variable through one.
+- A trap's address, and which trap is reported. Which one is proved only for `tail_call`, the array
+  instructions' traps 3 to 5, and `frame_ended` where it's named above.
+- The costs that aren't given above, and how any cost divides into reads and writes of variables and
+  marks.
+- In a reported frame or array, the addresses and the words that aren't integers.
 - That `results`, `cycles` and `address` pass on what the processor has, and that the results and
   the cycles start from nothing.
 - That the assembler's memory is in proportion to its text.
