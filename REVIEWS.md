@@ -43,3 +43,47 @@ reads another procedure's variable without a trap, and `Limits` doesn't bound th
 
 ### Also noticed
 bench/main.stet prints every element of its matrix product, as one line of nearly 300 KB.
+
+## 2027-01-08, at d41548f
+**No bug was found.** This second review looked where the one above didn't.
+
+### What was tried
+All of it ran through separate programs that added the package.
+- 5,000 random programs in a small language like ALGOL were compiled for the machine, and compared
+  with an interpreter that uses Python's closures. They nest to level 31, pass procedures, labels,
+  arrays and arguments by name, make tail calls, and jump out of routines. The status and results
+  always agreed. Twelve ran too long in the interpreter, so only their first results were compared.
+- The others ran again from a copy of the `Machine`, taken every 37 instructions while the original
+  ran ahead, and under 118 small limits. A copy ended as its original did. A smaller memory only cut
+  a run short, and a larger one never did worse.
+- 220,830 pieces of code, made from 600 by flipping each bit, dropping each byte, cutting at each
+  place and doubling. A separate check agreed on every refusal, with its defect and address.
+- Arithmetic, bounds, subscripts and `index`, on every combination of 20 integers that include the
+  edges of 32 and 64 bits. 37 odd texts for the assembler, such as `0x10`, `a+1` and `a:halt`.
+- README.md's words on speed, with the largest `Limits`. Variables and calls were about as quick
+  under 4 million frames, and elements among 4 million arrays. A jump out of 4 million frames or 5
+  million arrays took microseconds.
+- A write and a read through a chain of a million routines, and at the last of 200 million elements.
+- slow/caller.sh, which the gate leaves out. It passes.
+
+Neither review reached `out_of_cycles`, which would take years. processor.tests gets there by
+setting the counts.
+
+### For the owner to decide
+The two questions above still stand. These two break no written rule either, but could hurt a user.
+
+1. **Should a caller be able to see the chains without copying every array?** Both chains copy all
+   their frames' variables and elements, and there's no other way to see which frame is running. So
+   tracing a program as the demo does, by `run(1)` and then both chains, is slow if it has arrays.
+   On demo/matrix.asm that took 13 seconds for [40], and 127 seconds for [60]. The same steps
+   without the chains took 16 and 83 milliseconds.
+
+2. **Should the assembler take a lone CR as a line's end, or refuse it?** Today it counts as a
+   space, so a comment runs on past it, though an editor may show a new line there. The text below
+   is accepted without its `output`, and halts with [], where its reader would expect [1].
+
+   `"begin 0 0 0\npush 1 ; one\routput\nhalt"`
+
+### Also noticed
+A program that adds the package can't print a `Frame` or an `Array` whole, so
+`"{machine.call_chain()}"` doesn't compile. It has to print their fields.
