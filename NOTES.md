@@ -1,12 +1,7 @@
 # Notes
 
 ## Open questions
-- **What should `tail_call` do with a procedure that's nested directly inside the running one?** The
-  ticket lets it name any procedure that `call` can, but this one's enclosing frame is the very
-  frame that's given up. Running it would break rules 2 and 3, and keeping the frame would make the
-  call chain longer. Here the code is accepted, and the instruction traps with `frame_ended`. That's
-  checked after the ticket's four traps, and like them it costs no cycles and leaves the frames as
-  they were. A compiler has to use `call` and `leave` for such a procedure.
+None.
 
 ## Rules that must always hold
 1. A passed procedure sees the variables of the place where it was created, whoever calls it.
@@ -48,7 +43,11 @@
 - `bounds` leaves the upper bound on top, so `bounds 2 | output | output` on 1:3 gives [3, 1].
 - A tail call ends the running frame, and the procedure gets a new one with the next serial, even if
   it's the same procedure. So its own scope register counts as loaded. An argument that belongs to
-  the old frame is passed as it is, and traps with `frame_ended` when it's used.
+  the old frame, even a routine, is passed as it is, and traps with `frame_ended` only when it's
+  used.
+- A tail call to a procedure that's nested directly inside the running one is accepted as code, and
+  traps with `frame_ended`, after the other four traps. A compiler has to use `call` and `leave` for
+  such a procedure.
 - The machine doesn't know which procedure a piece of code belongs to. A compiler has to keep its
   jumps inside their procedure, and call only procedures that are in scope.
 - An array isn't indirect, so `read` pushes it as it is, and `write` to it traps with
