@@ -23,6 +23,8 @@ None.
     than for two.
 12. After any number of tail calls, the answer reaches the original caller once, with its waiting
     operands as they were.
+13. A text assembles to the same bytes, or the same mistake on the same line, whichever of the three
+    line endings it uses.
 
 ## Other rules
 - A memory cycle is one read or write of a variable or of a frame's mark. Bounds and elements count

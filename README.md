@@ -58,6 +58,9 @@ That prints `halted with [41, 42] in 17 memory cycles`.
 | `cycles()` | The counts under [Cycles](#cycles) |
 | `assembler.assemble(text)` | Turns text like the above into bytes, or fails with `InvalidLine` |
 
+A line of assembly ends at LF, at CR LF or at a lone CR, and at nothing else. Each counts as one
+line in a mistake's line number.
+
 `Limits` is the size of the machine's memory: by default 2^24 words and 2^22 frames. Yours is only
 taken as the stack grows, up to about 570 MB with those limits, and 8 bytes for each result.
 Variables, bounds and elements don't reuse one another's space, so a program that fills the machine

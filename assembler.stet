@@ -3,6 +3,7 @@
 // A line has an instruction, such as `load 1 0`, and `;` starts a comment. `again:` names the
 // address of the next instruction, and `total = 1 0` names any numbers, such as a variable's level
 // and offset. A name can be used anywhere in the text, in place of the numbers that it stands for.
+// A line ends at LF, at CR LF or at a lone CR.
 
 pub module
 
@@ -45,8 +46,11 @@ data Statement { line: Int, opcode: Opcode, operands: List<Str> }
 
 // Checks only the text. Whether the bytes are a valid program is up to the machine that loads them.
 pub fn assemble(source: Str) -> List<u8> fails InvalidLine {
+  // `lines` doesn't end a line at a lone CR.
+  normalized = source.replace("\r\n", "\n").replace("\r", "\n")
+
   var names = Names(), statements = List<Statement>(), address = 0
-  for index, text in source.lines() {
+  for index, text in normalized.lines() {
     invariant 0 <= address <= 9 * index
 
     line = index + 1

@@ -20,7 +20,7 @@ test "a line that repeats a name for many numbers is refused without writing the
 // Each way to start a line, followed by many of each thing that can come next.
 fn each_long_passage() -> Text {
   start = each("a =", "a:", "push", "; ")
-  start + each(" 1", " a", "a", "\n", "\nhalt", "\npush a").repeat(1000)
+  start + each(" 1", " a", "a", "\n", "\r", "\nhalt", "\npush a").repeat(1000)
 }
 
 test "whatever a text repeats, the assembler's memory is in proportion to its size" {
