@@ -1,4 +1,5 @@
 import system { FakeLog, FakeStdout }
+import tasks
 
 fn results_of(source: Str, argument: Int) -> List<Int> {
   var machine = Machine.new(assemble(source), [argument])
@@ -38,4 +39,41 @@ test "the demo shows each outcome" {
   expect printed.contains("halted with [-67]")
   expect printed.contains("halted with [22, 28, 49, 64]")
   expect printed.contains("trapped at address 55: the frame that this word belongs to has ended")
+}
+
+fn trace_of(source: Str, argument: Int) -> Text {
+  var stdout = FakeStdout.new()
+  with Console = edit stdout {
+    show_chains("Title", Machine.new(assemble(source), [argument]))
+  }
+
+  stdout.out.utf8_lossy()
+}
+
+test "a trace has a line for each change of frame" {
+  expect trace_of(man_or_boy, 2) == """
+    Title
+      scope registers   call chain
+      0                 0
+      0 1               0 1
+      0 1 2             0 1 2
+      0 3               0 1 2 3
+      0 3 4             0 1 2 3 4
+      0 5               0 1 2 3 4 5
+      0 3 4             0 1 2 3 4
+      0 3               0 1 2 3
+      0 1 2             0 1 2
+      0 1               0 1
+      0                 0
+
+    """
+}
+
+test "a large array doesn't slow a trace" {
+  size = each(1, 100_000)
+  source = "begin 0 1 0\npush 1\nload 0 0\narray 1\n{"push 1\n".repeat(10_000)}halt"
+  expect tasks.isolated(
+    limits: tasks.Limits { cpu: :total(200ms) },
+    () => trace_of(source, size),
+  ) succeeds
 }
