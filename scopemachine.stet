@@ -7,6 +7,7 @@ pub module
 must not panic
 must terminate
 
+import cost
 import ./array_stack
 import ./instructions
 import ./processor { Link, Processor, Word }
@@ -68,6 +69,9 @@ pub data Frame {
   variables: List<Value>,
   arrays: List<Array> = [],  // These are in the order that they were made.
 }
+
+// A `Frame` without its variables and arrays.
+pub data Outline { serial: Int, level: Int, enclosing: Int?, procedure: Int }
 
 pub type Machine { processor: Processor, addresses: List<u32> }
   claim @processor.counts_fit() and @addresses.size == @processor.instructions.size
@@ -163,6 +167,31 @@ pub fn Machine.scope_chain(self) -> List<Frame> {
   stack.registers[..=stack.level].map(register => @frame_at(register.frame))
 }
 
+// The frames of `call_chain`, in a time that depends only on how many there are.
+pub fn Machine.call_outline(self) -> List<Outline> {
+  claim are_outlines(result, @call_chain())
+  claim cost.steps() <= 8 * result.size
+
+  @call_chain().map(outline_of)
+}
+
+// The frames of `scope_chain`, in a time that depends only on how many there are.
+pub fn Machine.scope_outline(self) -> List<Outline> {
+  claim are_outlines(result, @scope_chain())
+  claim cost.steps() <= 8 * result.size
+
+  @scope_chain().map(outline_of)
+}
+
+fn outline_of(frame: Frame) -> Outline {
+  Outline {
+    serial: frame.serial,
+    level: frame.level,
+    enclosing: frame.enclosing,
+    procedure: frame.procedure,
+  }
+}
+
 fn Machine.frame_at(self, position: Int) -> Frame {
   proved require 0 <= position < @processor.stack.frames.size
   claim @is_copy(result, position)
@@ -225,6 +254,16 @@ spec fn Machine.is_copy(self, report: Frame, position: Int) -> Bool {
     and every place, array in report.arrays {
       @is_array_copy(array, frame.call.first_array + place)
     }
+}
+
+spec fn are_outlines(outlines: [Outline], chain: [Frame]) -> Bool {
+  outlines.size == chain.size and every place, outline in outlines {
+    frame = chain[place]
+    outline.serial == frame.serial
+      and outline.level == frame.level
+      and outline.enclosing == frame.enclosing
+      and outline.procedure == frame.procedure
+  }
 }
 
 spec fn Machine.is_array_copy(self, report: Array, position: Int) -> Bool {

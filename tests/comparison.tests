@@ -20,6 +20,8 @@ fn expect_same(machine: Machine, plain: Plain) {
   expect machine.cycles() == plain.cycles
   expect machine.call_chain() == plain.call_chain()
   expect machine.scope_chain() == plain.scope_chain()
+  expect machine.call_outline() == plain.call_outline()
+  expect machine.scope_outline() == plain.scope_outline()
 }
 
 // Runs a program on both machines, and compares them every `stride` instructions. It only fails

@@ -3,8 +3,8 @@
 // It runs the bytes as they are, gives each frame its own lists, never reuses a frame's memory,
 // and has no scope registers: it finds every variable by following the enclosing frames.
 import scopemachine {
-  Array, ArrayId, Bounds, CannotStart, Cycles, Destination, Element, Frame, Limits, Status, Trap,
-  Value, Variable,
+  Array, ArrayId, Bounds, CannotStart, Cycles, Destination, Element, Frame, Limits, Outline, Status,
+  Trap, Value, Variable,
 }
 
 type Reason = asked | reading | writing
@@ -44,6 +44,13 @@ pub fn Plain.new(code: [u8], arguments: [Int], limits: Limits) -> Plain fails Ca
 
 pub fn Plain.call_chain(self) -> List<Frame> { @live.map(serial => @all[serial].frame) }
 pub fn Plain.scope_chain(self) -> List<Frame> { @scopes().map(serial => @all[serial].frame) }
+pub fn Plain.call_outline(self) -> List<Outline> { @live.map(serial => @outline(serial)) }
+pub fn Plain.scope_outline(self) -> List<Outline> { @scopes().map(serial => @outline(serial)) }
+
+fn Plain.outline(self, serial: Int) -> Outline {
+  frame = @all[serial].frame
+  Outline { serial, level: frame.level, enclosing: frame.enclosing, procedure: frame.procedure }
+}
 
 pub fn Plain.step(edit self) {
   if @status is not :ready { return }

@@ -1,4 +1,4 @@
-import scopemachine { Cycles, Frame }
+import scopemachine { Cycles, Frame, Outline }
 import ./helpers { finished, loaded, serials }
 
 test "the call chain has every frame, and the scope chain only the visible ones" {
@@ -17,6 +17,25 @@ test "the call chain has every frame, and the scope chain only the visible ones"
   ]
 
   expect serials(machine.scope_chain()) == [0, 1, 3]
+}
+
+test "an outline has each frame's serial, level, enclosing frame and procedure" {
+  machine = finished("""
+    begin 0 0 0 | call p | halt
+    p: begin 1 0 0 | call q
+    q: begin 2 0 0 | call r
+    r: begin 1 0 0 | halt
+    """)
+
+  outlines = machine.call_outline()
+  expect outlines == [
+    Outline { serial: 0, level: 0, enclosing: none, procedure: 0 },
+    Outline { serial: 1, level: 1, enclosing: 0, procedure: 11 },
+    Outline { serial: 2, level: 2, enclosing: 1, procedure: 21 },
+    Outline { serial: 3, level: 1, enclosing: 0, procedure: 31 },
+  ]
+
+  expect machine.scope_outline() == [outlines[0], outlines[3]]
 }
 
 test "a call writes its mark and variables, and a return reads the marks that it needs" {
