@@ -25,6 +25,7 @@ None.
     operands as they were.
 13. A text assembles to the same bytes, or the same mistake on the same line, whichever of the three
     line endings it uses.
+14. An outline agrees with its full chain, and its time depends only on how many frames it lists.
 
 ## Other rules
 - A memory cycle is one read or write of a variable or of a frame's mark. Bounds and elements count

@@ -55,6 +55,7 @@ That prints `halted with [41, 42] in 17 memory cycles`.
 | `address()` | The next instruction, or the one that halted or trapped |
 | `call_chain()` | Every live frame with its variables and arrays, oldest first |
 | `scope_chain()` | The frames in the scope registers, from level 0 |
+| `call_outline()`, `scope_outline()` | The same frames in the same order, each as an `Outline` of its `serial`, `level`, `enclosing` and `procedure`. They copy no variables or arrays, so use them to trace a run. |
 | `cycles()` | The counts under [Cycles](#cycles) |
 | `assembler.assemble(text)` | Turns text like the above into bytes, or fails with `InvalidLine` |
 
@@ -245,6 +246,8 @@ only tested. Where they give a cost, what's proved is the total, `cycles().memor
 - `output` adds its integer to the results, and nothing else changes them.
 - `call_chain` and `scope_chain` report the right frames, with their serials, levels, enclosing
   frames and integers, and their arrays' bounds and integers.
+- An outline agrees with its full chain, and takes at most a fixed number of Stet's steps for each
+  frame that it lists, whatever else is in the machine.
 
 **Arrays**
 - `array` and `copy` give the running frame a new array exactly when their operands are valid and it

@@ -172,7 +172,7 @@ pub fn Machine.call_outline(self) -> List<Outline> {
   claim are_outlines(result, @call_chain())
   claim cost.steps() <= 8 * result.size
 
-  @call_chain().map(outline_of)
+  List.filled_by(@processor.stack.frames.size, position => @outline_at(position))
 }
 
 // The frames of `scope_chain`, in a time that depends only on how many there are.
@@ -180,15 +180,20 @@ pub fn Machine.scope_outline(self) -> List<Outline> {
   claim are_outlines(result, @scope_chain())
   claim cost.steps() <= 8 * result.size
 
-  @scope_chain().map(outline_of)
+  stack = @processor.stack
+  stack.registers[..=stack.level].map(register => @outline_at(register.frame))
 }
 
-fn outline_of(frame: Frame) -> Outline {
+fn Machine.outline_at(self, position: Int) -> Outline {
+  proved require 0 <= position < @processor.stack.frames.size
+
+  frames = @processor.stack.frames
+  frame = frames[position]
   Outline {
     serial: frame.serial,
     level: frame.level,
-    enclosing: frame.enclosing,
-    procedure: frame.procedure,
+    enclosing: if position == 0 { none } else { frames[frame.enclosing].serial },
+    procedure: @addresses[frame.call.procedure],
   }
 }
 
@@ -196,14 +201,14 @@ fn Machine.frame_at(self, position: Int) -> Frame {
   proved require 0 <= position < @processor.stack.frames.size
   claim @is_copy(result, position)
 
-  frames = @processor.stack.frames
-  frame = frames[position]
+  Outline { serial, level, enclosing, procedure } = @outline_at(position)
+  frame = @processor.stack.frames[position]
   array_count = @processor.arrays_end(position) - frame.call.first_array
   Frame {
-    serial: frame.serial,
-    level: frame.level,
-    enclosing: if position == 0 { none } else { frames[frame.enclosing].serial },
-    procedure: @addresses[frame.call.procedure],
+    serial,
+    level,
+    enclosing,
+    procedure,
     variables: @processor.words[frame.call.start..frame.call.end].map(word => @value_of(word)),
     arrays: List.filled_by(array_count, place => @array_at(frame.call.first_array + place)),
   }
@@ -242,13 +247,15 @@ fn Machine.destination_of(self, link: Link) -> Destination {
   Destination { address: @addresses[link.target], frame: link.frame.serial }
 }
 
-// A report has the place of the frame at `position` in its chain, its integers and its arrays.
+// A report has the place of the frame at `position` in its chain, its procedure, its integers and
+// its arrays.
 spec fn Machine.is_copy(self, report: Frame, position: Int) -> Bool {
   frames = @processor.stack.frames
   frames.get(position) is some(frame)
     and report.serial == frame.serial
     and report.level == frame.level
     and report.enclosing == (if frame.level == 0 { none } else { frames[frame.enclosing].serial })
+    and report.procedure == @addresses[frame.call.procedure]
     and shows(report.variables, @processor.words[frame.call.start..frame.call.end])
     and report.arrays.size == @processor.array_count(position)
     and every place, array in report.arrays {

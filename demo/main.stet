@@ -1,5 +1,5 @@
 // Runs four classic programs, and prints what the machine reports about each.
-import scopemachine { Frame, Machine }
+import scopemachine { Machine, Outline }
 import scopemachine/assembler { assemble }
 
 const jensen: Str = embed "jensen.asm"
@@ -35,10 +35,10 @@ fn show_chains(title: Str, take machine: Machine) {
   Console.print("{title}\n  {"scope registers".pad_end(18)}call chain")
   var previous = ""
   while machine.run(1) is :ready {
-    line = "  {serials(machine.scope_chain()).pad_end(18)}{serials(machine.call_chain())}"
+    line = "  {serials(machine.scope_outline()).pad_end(18)}{serials(machine.call_outline())}"
     if line != previous { Console.print(line) }
     previous = line
   }
 }
 
-fn serials(chain: [Frame]) -> Text { chain.map(frame => "{frame.serial}").join(" ") }
+fn serials(chain: [Outline]) -> Text { chain.map(frame => "{frame.serial}").join(" ") }

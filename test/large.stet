@@ -20,6 +20,8 @@ fn check(what: Str, actual: Int, expected: Int) {
 fn endless_recursion_traps() {
   machine = run_until(:trapped(:out_of_frames), "begin 0 0 0 | call p | p: begin 1 0 0 | call p")
   check("frames", machine.call_chain().size, limits.frames)
+  check("outlines", machine.call_outline().size, limits.frames)
+  check("visible outlines", machine.scope_outline().size, 2)
 }
 
 fn the_largest_frames_fill_memory() {
