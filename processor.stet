@@ -234,7 +234,7 @@ pub fn Processor.cycles(self) -> Cycles {
   }
 }
 
-pub fn Processor.run(edit self, max_instructions: Size) {
+pub fn Processor.run(edit self, max_instructions: Size, max_cycles: Size? = none) {
   proved require @counts_fit()
   claim terminates
   claim @counts_fit() and @instructions == old @instructions and @limits == old @limits
@@ -244,6 +244,7 @@ pub fn Processor.run(edit self, max_instructions: Size) {
   // It doesn't stop early, and a halt or a trap is final.
   claim if @status is :ready {
     @counted.instructions == old @counted.instructions + max_instructions
+      or @has_used(max_cycles, old self)
   }
 
   claim @status == old @status
@@ -251,6 +252,10 @@ pub fn Processor.run(edit self, max_instructions: Size) {
     or (@status == :trapped(:out_of_cycles) and @work() >= work_limit)
 
   claim if old @status is not :ready { self == old self }
+
+  // No instruction starts once the cycles are used up, so only the last one can pass them.
+  claim before Processor.execute(now, _) { not now.has_used(max_cycles, old self) }
+  claim if max_cycles == 0 { self == old self }
 
   // Each instruction starts where the last one left off, and nothing else changes the memory.
   claim before Processor.execute(now, _) {

@@ -17,6 +17,15 @@ test "the counts run out at the same instruction, however the run is cut up" {
   expect processor.status == :trapped(:out_of_cycles) and processor.cycles().instructions == room
 }
 
+test "a run that has used its cycles is ready, even if the counts are full" {
+  var processor = worn("begin 0 0 1 | push 1 | store 0 0 | halt", 3)
+  processor.run(9, max_cycles: 1)
+  processor.run(9, max_cycles: 0)
+  expect processor.status is :ready and processor.position == 3
+  processor.run(9, max_cycles: each(1, Size.largest()))
+  expect processor.status == :trapped(:out_of_cycles) and processor.position == 3
+}
+
 test "the instruction that passes the limit is finished, and counted in full" {
   room = each(1, 2, 65537)
   var processor = worn("begin 0 0 0 | call p | p: begin 1 0 65535 | halt", room)

@@ -123,17 +123,20 @@ pub fn Machine.new(code: [u8], arguments: [Int] = [], limits: Limits = Limits {}
 }
 
 // Runs until the program halts or traps, which is final. If it has done neither after
-// `max_instructions`, the status is `ready` and another call carries on.
-pub fn Machine.run(edit self, max_instructions: Size) -> Status {
+// `max_instructions`, or once this run has used `max_cycles` memory cycles or more, the status is
+// `ready` and another call carries on. An instruction that has started is always finished.
+pub fn Machine.run(edit self, max_instructions: Size, max_cycles: Size? = none) -> Status {
   // This is one call of `Processor.run`, so that function's claims hold here.
   claim result == @processor.status and Processor.run.calls.size == 1
-  claim before Processor.run(running, allowed) {
-    running == old @processor and allowed == max_instructions
+  claim before Processor.run(running, instructions_allowed, cycles_allowed) {
+    running == old @processor
+      and instructions_allowed == max_instructions
+      and cycles_allowed == max_cycles
   }
 
-  claim last Processor.run(ran, _) returned _ and ran == @processor
+  claim last Processor.run(ran, _, _) returned _ and ran == @processor
 
-  @processor.run(max_instructions)
+  @processor.run(max_instructions, max_cycles)
   @processor.status
 }
 

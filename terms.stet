@@ -157,6 +157,13 @@ spec fn Processor.follows_on(self, start: Processor, next: Int) -> Bool {
     }
 }
 
+// There's an allowance of memory cycles, and that many or more have been used since `start`.
+spec fn Processor.has_used(self, max_cycles: Size?, start: Processor) -> Bool {
+  max_cycles is some(allowed) and @memory_cycles() - start.memory_cycles() >= allowed
+}
+
+spec fn Processor.memory_cycles(self) -> Int { @work() - @counted.instructions }
+
 spec fn Processor.has_memory_of(self, other: Processor) -> Bool {
   @stack == other.stack
     and @words == other.words

@@ -148,3 +148,28 @@ test "the programs with tail calls reach the cases that matter" {
   expect traps
     == Set.of([Trap.no_caller, :no_such_level, :missing_operand, :out_of_words, :frame_ended])
 }
+
+fn each_random_code(seed: Int) -> List<u8> {
+  assemble(
+    each(random_program(seed, 0), random_array_program(seed), random_tail_call_program(seed))
+  )
+}
+
+test "each run stops at its first allowance, and no division into runs changes the outcome" (
+  seed: Int,
+  allowances: [(u8, u8?)],
+) {
+  code = each_random_code(seed)
+  limits = Limits { words: 1000 }
+  var divided = Machine.new(code, [], limits), plain = Plain.new(code, [], limits)
+  for (instructions, cycles) in allowances {
+    max_cycles = cycles.map(count => Size(count))
+    plain.run(instructions, max_cycles)
+    expect divided.run(instructions, max_cycles) == plain.status
+    expect_same(divided, plain)
+  }
+
+  var undivided = Machine.new(code, [], limits)
+  expect undivided.run(plain.cycles.instructions) == plain.status
+  expect_same(undivided, plain)
+}

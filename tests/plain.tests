@@ -52,6 +52,14 @@ fn Plain.outline(self, serial: Int) -> Outline {
   Outline { serial, level: frame.level, enclosing: frame.enclosing, procedure: frame.procedure }
 }
 
+pub fn Plain.run(edit self, max_instructions: Size, max_cycles: Size?) {
+  before = @cycles.memory()
+  for _ in 0..max_instructions {
+    if max_cycles is some(allowed) and @cycles.memory() - before >= allowed { return }
+    @step()
+  }
+}
+
 pub fn Plain.step(edit self) {
   if @status is not :ready { return }
   @cycles.instructions += 1
