@@ -26,6 +26,8 @@ None.
 13. A text assembles to the same bytes, or the same mistake on the same line, whichever of the three
     line endings it uses.
 14. An outline agrees with its full chain, and its time depends only on how many frames it lists.
+15. However a program's running is divided by the two allowances, it ends with the same status,
+    results, frames and cycles. A run passes its allowance of cycles only in its last instruction.
 
 ## Other rules
 - A memory cycle is one read or write of a variable or of a frame's mark. Bounds and elements count
@@ -35,7 +37,8 @@ None.
 - A procedure whose enclosing frame has ended can be stored, passed and returned, and traps only
   when it's called. Likewise, such an array traps only at `element`, `bounds` or `copy`.
 - When the cycle counts are full, the machine traps with `out_of_cycles`. That's reported at the
-  instruction that would have run next, which isn't counted.
+  instruction that would have run next, which isn't counted. A run that has used either allowance by
+  then is `ready`, and the trap waits for a run that could start that instruction.
 - Only the instructions that a run is allowed limit its results. `Limits` doesn't.
 - Plain `index` is the compiler's care, and is only checked against the frame's variables. Its
   distance may be negative. It traps on a routine, so a row of variables is passed by reference.

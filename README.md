@@ -51,6 +51,7 @@ That prints `halted with [41, 42] in 17 memory cycles`.
 |-|-|
 | `Machine.new(code, arguments, limits)` | Loads bytes, and gives the main program its integers. It fails with `InvalidCode` or `CannotStart`. |
 | `run(max_instructions)` | Returns `:halted` or `:trapped(trap)`, which are final, or `:ready` if there's more to run. `run(1)` takes one step. |
+| `run(max_instructions, max_cycles)` | The same, but no instruction starts once this run has used `max_cycles` memory cycles or more, so 0 runs nothing. One that has started is finished. Each allowance can be up to 2^56. |
 | `results()` | The integers that have been output |
 | `address()` | The next instruction, or the one that halted or trapped |
 | `call_chain()` | Every live frame with its variables and arrays, oldest first |
@@ -193,11 +194,13 @@ only tested. Where they give a cost, what's proved is the total, `cycles().memor
   package, as slow/caller.sh does.
   - It assumes that your own memory doesn't run out. The stack and the arrays stay within `Limits`,
     but only `max_instructions` limits the results.
-  - A run can still be slow, since one `array` or `copy` can fill the machine's memory. With the
-    default limits, a million instructions can take hours. For code that you don't trust, lower
-    `Limits.words`, or run a few instructions at a time and watch `cycles()`.
+  - Without `max_cycles` a run can still be slow, since one `array` or `copy` can fill the machine's
+    memory. With the default limits, a million instructions can take hours. For code that you don't
+    trust, give both allowances, as in `run(1_000_000, max_cycles: 20_000_000)`.
 - `run` starts each instruction where the last one left off, and counts it once. It runs exactly as
-  many as it was allowed, unless the program halts or traps first, which is final.
+  many as it was allowed, unless it first uses its allowance of cycles, or the program halts or
+  traps, which is final.
+- No instruction starts once a run has used its allowance of cycles, so only its last can pass it.
 - Code that the decoder accepts starts exactly when it has all its arguments and its variables fit.
   The arguments are its first variables, in order, and the rest are unset.
 
@@ -265,7 +268,7 @@ only tested. Where they give a cost, what's proved is the total, `cycles().memor
 
 ### What's only tested
 - That bytes are decoded to the right instructions, that the right code is refused, and what the
-  assembler writes.
+  assembler writes, with any line endings.
 - Arithmetic, `push`, `drop`, `duplicate`, jumps within a frame, and that an instruction which
   doesn't call, return or jump goes on to the next.
 - Whether a routine's answer traps, other than with `frame_ended`. That includes accepting a valid
@@ -277,6 +280,7 @@ only tested. Where they give a cost, what's proved is the total, `cycles().memor
 - In a reported frame or array, the addresses and the words that aren't integers.
 - That `results`, `cycles` and `address` pass on what the processor has, and that the results and
   the cycles start from nothing.
+- That a program ends alike however its running is divided by the two allowances.
 - That the assembler's memory is in proportion to its text.
 
 The tests include random and damaged programs with random arguments, which are compared with a plain
@@ -290,6 +294,7 @@ takes no longer for ending more frames or arrays.
 On one core of a shared server, the best of six runs of bench/main.stet did about 570 million
 instructions a second in a loop, whether that was at level 1 or 31. It did 360 million on calls and
 routines, 390 million on tail calls, 310 million on a matrix product, and 190 million on man or boy
-for k = 22, which is millions of frames deep. A busy server can be half as fast.
+for k = 22, which is millions of frames deep. A busy server can be half as fast. A run with
+`max_cycles` tests it before each instruction, and does about a third to a half as many.
 
     stet build bench/main.stet -o tmp/bench && tmp/bench

@@ -264,6 +264,7 @@ pub fn Processor.run(edit self, max_instructions: Size, max_cycles: Size? = none
 
   claim @follows_on(old self, @position)
 
+  cycles_before = @cycles().memory()
   var left = max_instructions
   while left > 0 and @status is :ready {
     invariant @counts_fit() and @follows_on(old self, @position)
@@ -272,14 +273,17 @@ pub fn Processor.run(edit self, max_instructions: Size, max_cycles: Size? = none
     }
 
     cycles = @cycles()
+    cycles_left = max_cycles.map(allowed => allowed - (cycles.memory() - cycles_before))
+    if cycles_left is some(count) and count <= 0 { return }
+
     room = work_limit - cycles.instructions - cycles.memory()
     if room <= 0 {
       @status = :trapped(:out_of_cycles)
       return
     }
 
-    // Only the last of these can reach the limit, so none of them has to test it.
-    batch = min(left, room.ceil_div(max_instruction_work))
+    // Only the last of these can reach the limit or the allowance, so none of them has to test it.
+    batch = min(left, min(room, cycles_left else room).ceil_div(max_instruction_work))
     @run_batch(batch)
     left -= batch
   }

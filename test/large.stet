@@ -94,6 +94,18 @@ fn empty_arrays_fill_memory() {
   check("arrays", machine.call_chain()[0].arrays.size, limits.words / 2 - 1)
 }
 
+// Each round makes or copies the largest array that it can, so the instructions would last hours.
+fn an_allowance_of_cycles_keeps_a_run_short() {
+  for (size, rest) in [(Int(limits.words) - 3, ""), (Int(limits.words) / 2 - 3, "copy")] {
+    source = "begin 0 0 0 | call p | p: begin 1 0 0 | push 1 | push {size} | array 1 | {rest} | tail_call p"
+    var machine = Machine.new(assemble(source.replace("|", "\n")))
+    if machine.run(1_000_000, max_cycles: 100_000_000) is not :ready { panic("the run ended") }
+    if not 0 <= machine.cycles().memory() - 100_000_000 < limits.words {
+      panic("the run didn't stop within one instruction of its allowance")
+    }
+  }
+}
+
 fn a_long_program_runs() {
   var source = "begin 0 0 0 | push 0"
   for index in 0..333_333 { source += "| jump at{index} | at{index}: push 1 | add" }
@@ -118,6 +130,7 @@ fn main() {
   the_largest_array_fills_memory()
   the_largest_copy_keeps_its_last_element()
   empty_arrays_fill_memory()
+  an_allowance_of_cycles_keeps_a_run_short()
   a_long_program_runs()
   code_past_the_last_address_is_refused()
   check("man or boy", run_until(:halted, man_or_boy, [20]).results()[0], -175_416)
