@@ -126,6 +126,19 @@ test "a procedure that's nested in the running one traps, since its enclosing fr
   expect serials(machine.scope_chain()) == [0, 1]
 }
 
+test "that trap's message doesn't speak of a word, or say that a live frame must have ended" {
+  var machine = finished("""
+    begin 0 0 0 | call p | output | halt
+    p: begin 1 0 0 | tail_call q
+    q: begin 2 0 0 | push 7 | leave
+    """)
+
+  expect machine.run(0) == :trapped(:frame_ended)
+  expect machine.address() == 17 and machine.call_chain().size == 2
+  expect Trap.frame_ended.message
+    == "the frame that this needs has ended, or a tail call would end it"
+}
+
 // Each line has the faults of all those below it.
 test "the traps come in order, cost no cycles, and leave the frames as they were" {
   (first, header, trap) = each(
