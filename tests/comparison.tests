@@ -41,6 +41,11 @@ fn compared(code: [u8], arguments: [Int], limits: Limits, stride: Int) -> Plain 
     expect_same(machine, plain)
   }
 
+  // This trap has several causes, and its message has to give the one that was met.
+  if plain.status is :trapped(:frame_ended) {
+    expect plain.frame_problem is some(problem) and Trap.frame_ended.message.contains(problem)
+  }
+
   plain
 }
 

@@ -27,6 +27,8 @@ pub type Plain {
   pub readonly status: Status = :ready,
   pub readonly results: List<Int> = [],
   pub readonly cycles: Cycles = Cycles {},
+  // After `frame_ended`, what's wrong with the frame that was needed.
+  pub readonly frame_problem: Text? = none,
 }
 
 // The code has to be valid.
@@ -155,7 +157,12 @@ fn Plain.differences_from(self, before: [Int]) -> Int {
 
 fn Plain.check_live(edit self, serial: Int) fails Trap {
   @cycles.mark_reads += 1
-  if not @live.has(serial) { fail :frame_ended }
+  if not @live.has(serial) { @refuse_frame("has ended") }
+}
+
+fn Plain.refuse_frame(edit self, problem: Str) fails Trap {
+  @frame_problem = problem
+  fail :frame_ended
 }
 
 fn Plain.check_room(self, words: Int) fails Trap {
@@ -325,7 +332,7 @@ fn Plain.tail_call(edit self) fails Trap {
   ended = @all[@running()]
   _ = after.live.pop()
   after.check_room(frame.variables.size)
-  if not after.live.has(procedure.frame) { fail :frame_ended }
+  if not after.live.has(procedure.frame) { @refuse_frame("a tail call would end it") }
 
   after.cycles.mark_reads += 1
   after.start(Activation { ..ended, frame, operands: [] }, @scopes())
