@@ -43,7 +43,7 @@ pub table Trap         | message: Str {
   no_such_variable     | "the frame has no variable at that offset"
   unset_variable       | "nothing has been stored in the variable"
   not_a_variable       | "only a variable can be assigned to"
-  frame_ended          | "the frame that this word belongs to has ended"
+  frame_ended          | "the frame that this needs has ended, or a tail call would end it"
   wrong_argument_count | "the procedure has a different number of parameters"
   no_caller            | "the main program has no caller to return to"
   ran_past_end         | "the procedure ran past its last instruction"

@@ -38,7 +38,9 @@ test "the demo shows each outcome" {
   expect code == 0 and printed.contains("halted with [338350]")
   expect printed.contains("halted with [-67]")
   expect printed.contains("halted with [22, 28, 49, 64]")
-  expect printed.contains("trapped at address 55: the frame that this word belongs to has ended")
+  expect printed.contains(
+    "trapped at address 55: the frame that this needs has ended, or a tail call would end it"
+  )
 }
 
 fn trace_of(source: Str, argument: Int) -> Text {
