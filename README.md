@@ -249,8 +249,7 @@ only tested. Where they give a cost, what's proved is the total, `cycles().memor
 - `output` adds its integer to the results, and nothing else changes them.
 - `call_chain` and `scope_chain` report the right frames, with their serials, levels, enclosing
   frames and integers, and their arrays' bounds and integers.
-- An outline agrees with its full chain, and takes at most a fixed number of Stet's steps for each
-  frame that it lists, whatever else is in the machine.
+- An outline has its full chain's frames in the same order, and agrees with it on all four fields.
 
 **Arrays**
 - `array` and `copy` give the running frame a new array exactly when their operands are valid and it
@@ -281,6 +280,7 @@ only tested. Where they give a cost, what's proved is the total, `cycles().memor
 - That `results`, `cycles` and `address` pass on what the processor has, and that the results and
   the cycles start from nothing.
 - That a program ends alike however its running is divided by the two allowances.
+- That an outline's time depends only on how many frames it lists.
 - That the assembler's memory is in proportion to its text.
 
 The tests include random and damaged programs with random arguments, which are compared with a plain

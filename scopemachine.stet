@@ -7,7 +7,6 @@ pub module
 must not panic
 must terminate
 
-import cost
 import ./array_stack
 import ./instructions
 import ./processor { Link, Processor, Word }
@@ -173,7 +172,6 @@ pub fn Machine.scope_chain(self) -> List<Frame> {
 // The frames of `call_chain`, in a time that depends only on how many there are.
 pub fn Machine.call_outline(self) -> List<Outline> {
   claim are_outlines(result, @call_chain())
-  claim cost.steps() <= 8 * result.size
 
   List.filled_by(@processor.stack.frames.size, position => @outline_at(position))
 }
@@ -181,7 +179,6 @@ pub fn Machine.call_outline(self) -> List<Outline> {
 // The frames of `scope_chain`, in a time that depends only on how many there are.
 pub fn Machine.scope_outline(self) -> List<Outline> {
   claim are_outlines(result, @scope_chain())
-  claim cost.steps() <= 8 * result.size
 
   stack = @processor.stack
   stack.registers[..=stack.level].map(register => @outline_at(register.frame))

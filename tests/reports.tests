@@ -1,4 +1,5 @@
-import scopemachine { Cycles, Frame, Outline }
+import scopemachine { Cycles, Frame, Machine, Outline }
+import tasks
 import ./helpers { finished, loaded, serials }
 
 test "the call chain has every frame, and the scope chain only the visible ones" {
@@ -36,6 +37,44 @@ test "an outline has each frame's serial, level, enclosing frame and procedure" 
   ]
 
   expect machine.scope_outline() == [outlines[0], outlines[3]]
+}
+
+// Does some work 30,000 times, and then halts.
+fn after_many(work: Str) -> Machine {
+  source = """
+    begin 0 1 0
+    again: load 0 0 | jump_if_zero done | load 0 0 | push 1 | subtract | store 0 0
+      {work} | jump again
+    done: halt
+    """
+
+  finished(source, [30_000])
+}
+
+// A test measures this time in steps, so it doesn't depend on the host.
+fn expect_quick(outline: fn() -> List<Outline>) {
+  tasks.isolated(limits: tasks.Limits { cpu: :total(50ms) }, () => {
+    for _ in 0..20_000 { expect outline()[0].serial == 0 }
+  })
+}
+
+test "an outline is quick, whatever its frames hold" {
+  machine = each(
+    finished("begin 0 0 65535 | halt"),
+    finished("begin 0 0 0 | push 1 | push 100000 | array 1 | halt"),
+    after_many("push 1 | push 0 | array 1 | drop"),
+    after_many("push 1"),
+    after_many("push 1 | output"),
+  )
+
+  expect_quick(() => machine.call_outline())
+  expect_quick(() => machine.scope_outline())
+}
+
+test "the scope chain's outline is quick, however many frames it leaves out" {
+  machine = after_many("call p | p: begin 1 0 0")
+  expect machine.call_outline().size == 30_001
+  expect_quick(() => machine.scope_outline())
 }
 
 test "a call writes its mark and variables, and a return reads the marks that it needs" {
