@@ -1,6 +1,6 @@
 #!/bin/sh
-# Adds the package to a new program, as a user would, and proves there that none of its calls
-# panics. That takes minutes, so the gate leaves it out.
+# Adds the package to a new program, as a user would. There it prints the reports, and proves that
+# none of the package's calls panics. That takes minutes, so the gate leaves it out.
 set -eu
 
 package=$(cd "$(dirname "$0")/.." && pwd)
@@ -10,6 +10,23 @@ trap 'rm -rf "$folder"' EXIT
 stet new "$folder/caller" tool empty > /dev/null
 cd "$folder/caller"
 stet add "$package" history/scopemachine
+
+# Inside the package any record prints, so only a program that has added it can test this.
+cat > src/printing.tests <<'END'
+import history/scopemachine { Machine }
+import history/scopemachine/assembler { assemble }
+
+test "a chain prints on one line, with every field named" {
+  var machine = Machine.new(assemble("begin 0 1 1\npush 1\npush 2\narray 1\nstore 0 1\nhalt"), [40])
+  expect machine.run(100) == :halted
+  expect "{machine.call_chain()}"
+    == `[Frame { serial: 0, level: 0, enclosing: none, procedure: 0, `
+      + `variables: [integer(40), array(ArrayId { frame: 0, place: 0 })], `
+      + `arrays: [Array { bounds: [Bounds { lower: 1, upper: 2 }], elements: [unset, unset] }] }]`
+}
+END
+
+stet test src/printing.tests
 
 cat > src/strict.stet <<'END'
 must not panic
