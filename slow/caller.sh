@@ -26,7 +26,19 @@ test "a chain prints on one line, with every field named" {
 }
 END
 
-stet test src/printing.tests
+# Every public type but Machine has to print, alone and in a list, including any that's added later.
+for module in scopemachine scopemachine/assembler; do
+  name=$(basename "$module")
+  {
+    echo "import history/$module"
+    awk '/^pub (type|data|table) / && $3 != "Machine" { print $3 }' "$package/$name.stet" |
+      while read -r type; do
+        echo "test \"$type prints\" (one: $name.$type) { expect \"{[one]}\".contains(\"{one}\") }"
+      done
+  } > "src/${name}_types.tests"
+done
+
+stet test src
 
 cat > src/strict.stet <<'END'
 must not panic
