@@ -62,6 +62,7 @@ None.
   it had.
 - The assembler accepts a count of 0 for `array`, `element` and `bounds`. `Machine.new` refuses it,
   with `no_dimension`.
+- An assembler's `Mistake` prints as its `InvalidLine` does, without the line number.
 - `leave` in the main program traps. A program ends with `halt`, which leaves its frames to be read.
 - A trap doesn't undo the part of its instruction that was done, and that instruction is counted. A
   trap on a routine's answer is reported at the read or write that called the routine.

@@ -60,6 +60,13 @@ That prints `halted with [41, 42] in 17 memory cycles`.
 | `cycles()` | The counts under [Cycles](#cycles) |
 | `assembler.assemble(text)` | Turns text like the above into bytes, or fails with `InvalidLine` |
 
+Frames, arrays, outlines and lists of them print on one line, with every field named. If a main
+program is given [40] and stores a new array with bounds 1 to 2, `"{machine.call_chain()}"` and
+`"{machine.call_outline()}"` are:
+
+    [Frame { serial: 0, level: 0, enclosing: none, procedure: 0, variables: [integer(40), array(ArrayId { frame: 0, place: 0 })], arrays: [Array { bounds: [Bounds { lower: 1, upper: 2 }], elements: [unset, unset] }] }]
+    [Outline { serial: 0, level: 0, enclosing: none, procedure: 0 }]
+
 A line of assembly ends at LF, at CR LF or at a lone CR, and at nothing else. Each counts as one
 line in a mistake's line number.
 
@@ -281,6 +288,7 @@ only tested. Where they give a cost, what's proved is the total, `cycles().memor
   the cycles start from nothing.
 - That a program ends alike however its running is divided by the two allowances.
 - That an outline's time depends only on how many frames it lists.
+- How the reports print, and the traps' messages.
 - That the assembler's memory is in proportion to its text.
 
 The tests include random and damaged programs with random arguments, which are compared with a plain

@@ -22,12 +22,9 @@ pub type Mistake =
   | wrong_operand_count(Int)  // This is how many the instruction takes.
   | out_of_range(Int)
 
-// Lines are counted from 1.
-pub data InvalidLine { line: Int, mistake: Mistake }
-
-InvalidLine is Shown {
+Mistake is Shown {
   fn text(self) -> Text {
-    message = match @mistake {
+    match self {
       :unknown_instruction(word) => "there's no instruction called {word}"
       :unknown_name(word) => "{word} isn't defined"
       :invalid_name(word) => "'{word}' isn't a name"
@@ -36,9 +33,14 @@ InvalidLine is Shown {
       :wrong_operand_count(count) => "this instruction takes {count.with_noun("number")}"
       :out_of_range(number) => "{number} is out of range"
     }
-
-    "line {@line}: {message}"
   }
+}
+
+// Lines are counted from 1.
+pub data InvalidLine { line: Int, mistake: Mistake }
+
+InvalidLine is Shown {
+  fn text(self) -> Text { "line {@line}: {@mistake}" }
 }
 
 type Names = Map<Text, List<Int>>

@@ -58,6 +58,11 @@ pub type Value =
 // A copy of one array. Along its elements, the last subscript varies fastest.
 pub data Array { bounds: List<Bounds>, elements: List<Value> }
 
+// Other packages can't print a record by its parts if it holds a list, as this and Frame do.
+Array is Shown {
+  fn text(self) -> Text { "Array \{ bounds: {@bounds}, elements: {@elements} }" }
+}
+
 // A copy of one frame. The main program's serial is 0, and the others count up in the order that
 // the frames were entered. `enclosing` is a serial, and `procedure` is the address of a `begin`.
 pub data Frame {
@@ -67,6 +72,14 @@ pub data Frame {
   procedure: Int,
   variables: List<Value>,
   arrays: List<Array> = [],  // These are in the order that they were made.
+}
+
+Frame is Shown {
+  fn text(self) -> Text {
+    enclosing = if @enclosing is some(serial) { "some({serial})" } else { "none" }
+    "Frame \{ serial: {@serial}, level: {@level}, enclosing: {enclosing}, "
+      + "procedure: {@procedure}, variables: {@variables}, arrays: {@arrays} }"
+  }
 }
 
 // A `Frame` without its variables and arrays.
