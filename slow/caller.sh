@@ -9,7 +9,11 @@ trap 'rm -rf "$folder"' EXIT
 
 stet new "$folder/caller" tool empty > /dev/null
 cd "$folder/caller"
-stet add "$package" history/scopemachine
+stet add "$package" history/scopemachine > ../added 2>&1 || { cat ../added; exit 1; }
+
+# `stet add` only warns of an unproved guard, and doesn't say which it is. Look for one that
+# `stet check -v` lists for the added copy's processor.stet, but not for its scopemachine.stet.
+if grep 'unproved' ../added; then exit 1; fi
 
 # Inside the package any record prints, so only a program that has added it can test this.
 cat > src/printing.tests <<'END'
