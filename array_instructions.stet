@@ -101,6 +101,9 @@ inline fn Processor.top_integers(self, count: Size) -> List<Int> fails Trap {
   for at in reverse 0..count {
     invariant numbers.size == count and @operand_count() >= count - at
 
+    // This proves the guard in `pop_integers`, which `stet add` would warn of.
+    invariant start + at >= 0
+
     if @operand_count() < count - at { fail :missing_operand }
     :integer(number) = @words[start + at] else fail :wrong_kind
     numbers[at] = number

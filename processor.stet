@@ -303,6 +303,9 @@ inline fn Processor.run_batch(edit self, size: Size) {
     invariant 0 <= next < @instructions.size
     invariant @work() <= (old self).work() + (size - left) * (max_instruction_work - 1)
 
+    // This follows from the above, but without it `stet add` warns of each `mark_reads += 1`.
+    invariant @counted.mark_reads < work_limit + max_instruction_work
+
     left -= 1
     @position = next
     next = @execute(@instructions[next]) catch stop {

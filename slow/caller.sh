@@ -52,9 +52,11 @@ import history/scopemachine/assembler { assemble }
 
 pub fn describe(source: Str, arguments: [Int], limits: Limits, allowed: Size) -> Text {
   var machine = Machine.new(assemble(source), arguments, limits) catch e { return "{e}" }
+  _ = machine.run(allowed, max_cycles: allowed)
   status = machine.run(allowed)
   "{status} {machine.address()} {machine.results()} {machine.cycles().memory()}"
-    + " {machine.call_chain().size} {machine.scope_chain().size}"
+    + " {machine.call_chain()} {machine.scope_chain()}"
+    + " {machine.call_outline()} {machine.scope_outline()}"
 }
 END
 
