@@ -1,7 +1,9 @@
 # Notes
 
 ## Open questions
-None.
+- **Should `out_of_words` have a new message too?** It says "the stack has reached Limits.words",
+  even when the stack is nearly empty and one array or frame is too large to fit. It's unchanged for
+  now, since callers may compare it.
 
 ## Rules that must always hold
 1. A passed procedure sees the variables of the place where it was created, whoever calls it.

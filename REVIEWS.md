@@ -1,4 +1,5 @@
 # Reviews
+The owner has since answered the questions in the first two. NOTES.md has any that are open.
 
 ## 2027-01-08, at b0ecba6
 **No bug was found.** Here `|` separates lines of assembly.
