@@ -74,7 +74,8 @@ line in a mistake's line number.
 taken as the stack grows, up to about 570 MB with those limits, and 8 bytes for each result.
 Variables, bounds and elements don't reuse one another's space, so a program that fills the machine
 with each in turn takes about 1.3 GB. The code takes 20 bytes for each instruction, and each chain
-that you ask for is a copy.
+that you ask for is a copy. The trap `out_of_words` says that "the stack has reached Limits.words",
+but it also covers one array or frame that's too large, even if the stack is nearly empty.
 
 The demo runs Jensen's device, Knuth's man or boy test, a matrix product and a dangling procedure,
 and traces the scope registers through a run. Its programs are the .asm files in demo/.
