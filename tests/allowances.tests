@@ -1,4 +1,4 @@
-import scopemachine { Status }
+import scopemachine { Limits, Status }
 import ./helpers { loaded }
 
 const outputs_twice = "begin 0 1 0 | load 0 0 | output | load 0 0 | output | halt"
@@ -36,4 +36,17 @@ test "the instructions can run out first, and the largest allowance of cycles ca
   expect machine.run(2, max_cycles: 100) == :ready
   expect machine.address() == 10 and machine.results() == [5]
   expect machine.run(100, max_cycles: Size.largest()) == :halted and machine.results() == [5, 5]
+}
+
+test "results take no words and no cycles, so only the instructions limit them" {
+  source = "begin 0 0 0 | again: push 7 | output | jump again"
+  var machine = loaded(source, [], Limits { words: 1, frames: 1 })
+  expect machine.run(3000, max_cycles: 1) == :ready and machine.address() == 5
+  expect machine.results() == List.filled(1000, 7) and machine.cycles().memory() == 0
+}
+
+test "an instruction that uses the last cycle and traps is reported as a trap" {
+  var machine = loaded("begin 0 0 1 | load 0 0 | halt")
+  expect machine.run(100, max_cycles: 1) == :trapped(:unset_variable)
+  expect machine.address() == 5 and machine.cycles().memory() == 1
 }

@@ -59,6 +59,24 @@ test "a return gives back the words of its frame's arrays" {
   expect trap_of(source, Limits { words: 5 }) is none
 }
 
+test "an array that's made in a loop keeps its words until the frame ends" {
+  source = "begin 0 0 0 | again: push 1 | push 3 | array 1 | drop | jump again"
+  var machine = loaded(source, [], Limits { words: 20 })
+  expect machine.run(1000) == :trapped(:out_of_words) and machine.address() == 23
+  expect machine.cycles().instructions == 18 and machine.call_chain()[0].arrays.size == 3
+}
+
+test "a loop can make arrays for good, if each has a frame of its own" {
+  source = """
+    begin 0 0 0 | again: call b | drop | jump again
+    b: begin 1 0 0 | push 1 | push 3 | array 1 | leave
+    """
+
+  var machine = loaded(source, [], Limits { words: 6 })
+  expect machine.run(1000) == :ready and machine.address() == 11
+  expect machine.call_chain() is [main] and main.arrays.is_empty()
+}
+
 test "each frame lists its own arrays, and a word shows its place there even after it has ended" {
   machine = finished("""
     begin 0 0 0 | {pair} | call make | call keep

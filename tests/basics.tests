@@ -121,6 +121,32 @@ test "a halt or a trap is final" {
   expect machine.run(9) == status and machine.address() == 5 and machine.results().is_empty()
 }
 
+test "a copy of a machine carries on apart from the original" {
+  source = """
+    begin 0 1 0
+    again: load 0 0 | push 1 | add | duplicate | store 0 0 | output | jump again
+    """
+
+  var original = loaded(source, [40])
+  expect original.run(7) == :ready
+  var copied = copy original
+  expect original.run(14) == :ready and original.results() == [41, 42, 43]
+  expect copied.results() == [41] and copied.call_chain()[0].variables == [:integer(41)]
+
+  expect copied.run(7) == :ready and copied.results() == [41, 42]
+  expect copied.cycles().instructions == 14 and copied.cycles().memory() == 4
+  expect original.results() == [41, 42, 43]
+}
+
+test "a name can also be an instruction, and a tab separates words as a space does" {
+  source = """
+    add = 2 | begin 0 0 0 | push{each(" ", "\t")}add | push add | add | jump halt
+    halt: output | halt
+    """
+
+  expect results_of(source) == [4]
+}
+
 fn refusal(code: [u8]) -> Text {
   _ = Machine.new(code, [], Limits { words: 9 }) catch e { return "{e}" }
   "none"

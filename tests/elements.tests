@@ -1,4 +1,4 @@
-import scopemachine { ArrayId, Element, Limits, Value }
+import scopemachine { ArrayId, Element, Limits, Status, Value }
 import ./helpers { finished, loaded, results_of, trap_of }
 
 const smallest = Int.min_value()
@@ -92,6 +92,17 @@ test "so does an element's reference, which still shows where it led" {
   frame = machine.call_chain()[1]
   expect frame.variables == [:element(Element { array: ArrayId { frame: 1, place: 0 }, place: 1 })]
   expect frame.arrays[0].elements == [:unset, :unset]
+}
+
+test "`index` on an element's reference reads no mark, even if the array's frame has ended" {
+  (last, status) = each(("index", Status.trapped(:wrong_kind)), ("halt", Status.halted))
+  var machine = loaded("""
+    begin 0 0 0 | call p | push 0 | {last}
+    p: begin 1 0 0 | push 1 | push 1 | array 1 | push 1 | element 1 | leave
+    """)
+
+  expect machine.run(99) == status and machine.address() == 19
+  expect machine.cycles().memory() == 8 and machine.cycles().mark_reads == 2
 }
 
 test "a routine can't answer with an element of its own array" {

@@ -1,4 +1,4 @@
-import ./helpers { finished, results_of, serials, trap_of }
+import ./helpers { finished, loaded, results_of, serials, trap_of }
 
 test "a routine is evaluated on every read, and not before" {
   source = """
@@ -102,4 +102,14 @@ test "a routine's answer can't belong to the routine's own frame, which has ende
 
 test "a routine can't be stored" {
   expect trap_of("begin 0 0 1 | routine r | store 0 0 | r: begin 1 0 0") == :wrong_kind
+}
+
+test "`index` on a routine traps without calling it" {
+  var machine = loaded("""
+    begin 0 0 0 | routine r | push 0 | index
+    r: begin 1 0 0 | push 1 | output | halt
+    """)
+
+  expect machine.run(99) == :trapped(:wrong_kind) and machine.address() == 19
+  expect machine.results().is_empty() and machine.cycles().memory() == 0
 }
