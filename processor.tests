@@ -1,9 +1,9 @@
-import ./assembler { assemble }
 import ./instructions { decode }
+import ./tests/shorthand { assemble_shorthand }
 
 // A processor that has run for so long that it only has `room` for that much more work.
 fn worn(source: Str, room: Int) -> Processor {
-  program = decode(assemble(source.replace("|", "\n")))
+  program = decode(assemble_shorthand(source))
   var processor = Processor.new(program.instructions, [], Limits {})
   processor.counted.variable_writes = work_limit - room
   processor

@@ -1,12 +1,12 @@
 // Times the machine on loops, calls, tail calls, routines, deep stacks and arrays.
 import scopemachine { Limits, Machine }
 import scopemachine/assembler { assemble }
+import ../tests/shorthand { assemble_shorthand }
 
 const jensen: Str = embed "../demo/jensen.asm"
 const man_or_boy: Str = embed "../demo/man_or_boy.asm"
 const matrix: Str = embed "../demo/matrix.asm"
 
-// A | stands for a line break.
 const fibonacci = """
   begin 0 1 0 | load 0 0 | call fibonacci | output | halt
   fibonacci: begin 1 1 0
@@ -36,10 +36,10 @@ fn nested_loop(depth: Int) -> Text {
 }
 
 fn main() {
-  time("a loop at level 1", assemble(nested_loop(1).replace("|", "\n")), 30_000_000)
-  time("the same at level 31", assemble(nested_loop(31).replace("|", "\n")), 30_000_000)
-  time("Fibonacci", assemble(fibonacci.replace("|", "\n")), 35)
-  time("a sum by tail calls", assemble(tail_sum.replace("|", "\n")), 30_000_000)
+  time("a loop at level 1", assemble_shorthand(nested_loop(1)), 30_000_000)
+  time("the same at level 31", assemble_shorthand(nested_loop(31)), 30_000_000)
+  time("Fibonacci", assemble_shorthand(fibonacci), 35)
+  time("a sum by tail calls", assemble_shorthand(tail_sum), 30_000_000)
   time("Jensen's device", assemble(jensen), 3_000_000)
   time("man or boy", assemble(man_or_boy), 22)
   time("a matrix product", assemble(matrix), 150)

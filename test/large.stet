@@ -1,13 +1,12 @@
 // Runs programs that fill the default memory, one with a million instructions, and 4 GB of code.
 import scopemachine { InvalidCode, Limits, Machine, Status }
-import scopemachine/assembler { assemble }
+import ../tests/shorthand { assemble_shorthand }
 
 const man_or_boy: Str = embed "../demo/man_or_boy.asm"
 const limits = Limits {}
 
-// A | stands for a line break.
 fn run_until(expected: Status, source: Str, arguments: [Int] = []) -> Machine {
-  var machine = Machine.new(assemble(source.replace("|", "\n")), arguments)
+  var machine = Machine.new(assemble_shorthand(source), arguments)
   status = machine.run(1_000_000_000)
   if status != expected { panic("expected {expected}, but got {status}") }
   machine
@@ -98,7 +97,7 @@ fn empty_arrays_fill_memory() {
 fn an_allowance_of_cycles_keeps_a_run_short() {
   for (size, rest) in [(Int(limits.words) - 3, ""), (Int(limits.words) / 2 - 3, "copy")] {
     source = "begin 0 0 0 | call p | p: begin 1 0 0 | push 1 | push {size} | array 1 | {rest} | tail_call p"
-    var machine = Machine.new(assemble(source.replace("|", "\n")))
+    var machine = Machine.new(assemble_shorthand(source))
     if machine.run(1_000_000, max_cycles: 100_000_000) is not :ready { panic("the run ended") }
     if not 0 <= machine.cycles().memory() - 100_000_000 < limits.words {
       panic("the run didn't stop within one instruction of its allowance")

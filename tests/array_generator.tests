@@ -3,6 +3,7 @@
 // The main program and each procedure have an array, a name and a label. Procedure n is at level n,
 // and routine n is at level n too.
 import random { Rng }
+import ./shorthand { assemble_shorthand }
 
 const deepest = 3
 const an_array = 0
@@ -12,7 +13,7 @@ const a_label = 2
 // Nearly all of one program's arrays have the same number of dimensions, so that it runs a while.
 type Writer { rng: Rng, dimensions: Int }
 
-pub fn random_array_program(seed: Int) -> Text {
+pub fn random_array_program(seed: Int) -> List<u8> {
   var writer = Writer { rng: random.new(seed), dimensions: seed.floor_mod(3) + 1 }
   var source = """
     begin 0 0 3 | {writer.new_array()} | store 0 {an_array} | push 0 | store 0 {a_name}
@@ -29,7 +30,7 @@ pub fn random_array_program(seed: Int) -> Text {
       """
   }
 
-  source.replace("|", "\n")
+  assemble_shorthand(source)
 }
 
 fn Writer.statements(edit self, level: Int) -> Text { "{@statement(level)} | {@statement(level)}" }

@@ -10,10 +10,6 @@ const max_instructions = 400
 
 type Arguments = List<Int> where it.size <= 255
 
-fn random_code(seed: Int, arguments: [Int] = []) -> List<u8> {
-  assemble(random_program(seed, arguments.size))
-}
-
 fn expect_same(machine: Machine, plain: Plain) {
   expect machine.address() == plain.address
   expect machine.results() == plain.results
@@ -53,7 +49,7 @@ test "the machine agrees with a plain one after every instruction" (
   seed: Int,
   arguments: Arguments,
 ) {
-  _ = compared(random_code(seed, arguments), arguments, Limits {}, 1)
+  _ = compared(random_program(seed, arguments.size), arguments, Limits {}, 1)
 }
 
 test "it agrees however the run is cut up, and however small its memory is" (
@@ -64,7 +60,7 @@ test "it agrees however the run is cut up, and however small its memory is" (
   frames: u8,
 ) {
   _ = compared(
-    random_code(seed, arguments),
+    random_program(seed, arguments.size),
     arguments,
     Limits { words: u32(words) + u32(max(arguments.size, 4)), frames: u32(frames) + 1 },
     Int(stride) + 1,
@@ -74,7 +70,7 @@ test "it agrees however the run is cut up, and however small its memory is" (
 test "the random programs reach the cases that matter" {
   var traps = Set<Trap>(), long_runs = 0, runs_with_many_reloads = 0
   for seed in 0..1000 {
-    plain = compared(random_code(seed), [], Limits { words: 48, frames: 14 }, 50)
+    plain = compared(random_program(seed), [], Limits { words: 48, frames: 14 }, 50)
     if plain.status is :trapped(trap) { traps.add(trap) }
     if plain.cycles.instructions >= max_instructions { long_runs += 1 }
     if plain.cycles.register_loads > 2 * plain.cycles.mark_writes { runs_with_many_reloads += 1 }
@@ -91,7 +87,7 @@ test "a program with damaged bytes is refused, or runs as it does on the plain m
   arguments: Arguments,
 ) {
   var rng = random.new(seed)
-  intact = random_code(seed, arguments)
+  intact = random_program(seed, arguments.size)
   for _ in 0..20 {
     var code = copy intact
     for _ in 0..3 { code[rng.below(code.size)] = u8(rng.below(0x56)) }
@@ -110,13 +106,13 @@ test "they agree after every instruction of a program with arrays, in any memory
   words: u8,
 ) {
   limits = Limits { words: u32(words) + each(3, 1000) }
-  _ = compared(assemble(random_array_program(seed)), [], limits, 1)
+  _ = compared(random_array_program(seed), [], limits, 1)
 }
 
 test "the programs with arrays reach the cases that matter" {
   var traps = Set<Trap>(), long_runs = 0, runs_with_many_owners = 0
   for seed in 0..1000 {
-    plain = compared(assemble(random_array_program(seed)), [], Limits { words: 250 }, 50)
+    plain = compared(random_array_program(seed), [], Limits { words: 250 }, 50)
     if plain.status is :trapped(trap) { traps.add(trap) }
     if plain.cycles.instructions >= max_instructions { long_runs += 1 }
     if plain.call_chain().count(frame => frame.arrays.size > 0) > 2 { runs_with_many_owners += 1 }
@@ -134,13 +130,13 @@ test "they agree after every instruction of a program with tail calls, in any me
   frames: u8,
 ) {
   limits = each(Limits {}, Limits { words: u32(words % 64) + 2, frames: u32(frames % 8) + 1 })
-  _ = compared(assemble(random_tail_call_program(seed)), [], limits, 1)
+  _ = compared(random_tail_call_program(seed), [], limits, 1)
 }
 
 test "the programs with tail calls reach the cases that matter" {
   var traps = Set<Trap>(), long_runs = 0, runs_with_many_answers = 0
   for seed in 0..1000 {
-    code = assemble(random_tail_call_program(seed))
+    code = random_tail_call_program(seed)
     plain = compared(code, [], Limits { words: 30 }, 50)
     if plain.status is :trapped(trap) and code[plain.address] == 0x46 { traps.add(trap) }
     if plain.cycles.instructions >= max_instructions { long_runs += 1 }
@@ -154,17 +150,11 @@ test "the programs with tail calls reach the cases that matter" {
     == Set.of([Trap.no_caller, :no_such_level, :missing_operand, :out_of_words, :frame_ended])
 }
 
-fn each_random_code(seed: Int) -> List<u8> {
-  assemble(
-    each(random_program(seed, 0), random_array_program(seed), random_tail_call_program(seed))
-  )
-}
-
 test "each run stops at its first allowance, and no division into runs changes the outcome" (
   seed: Int,
   allowances: [(u8, u8?)],
 ) {
-  code = each_random_code(seed)
+  code = each(random_program(seed), random_array_program(seed), random_tail_call_program(seed))
   limits = Limits { words: 1000 }
   var divided = Machine.new(code, [], limits), plain = Plain.new(code, [], limits)
   for (instructions, cycles) in allowances {

@@ -4,6 +4,7 @@
 // code of the next level, they all have the same variables, and a routine has none.
 import random { Rng }
 import ../instructions { Opcode }
+import ./shorthand { assemble_shorthand }
 
 const deepest = 4
 const a_procedure = 0
@@ -12,7 +13,7 @@ const a_name = 2
 const a_number = 3
 
 // The main program outputs its arguments, and then reuses their variables.
-pub fn random_program(seed: Int, parameter_count: Size) -> Text {
+pub fn random_program(seed: Int, parameter_count: Size = 0) -> List<u8> {
   var rng = random.new(seed)
   var source = "begin 0 {parameter_count} {max(4 - parameter_count, 0)} | "
   for offset in 0..parameter_count { source += "load 0 {offset} | output | " }
@@ -38,7 +39,7 @@ pub fn random_program(seed: Int, parameter_count: Size) -> Text {
     }
   }
 
-  source.replace("|", "\n")
+  assemble_shorthand(source)
 }
 
 // Lets a recursion end, by way of a counter in the main program.

@@ -1,9 +1,8 @@
 import scopemachine { Frame, Limits, Machine, Trap }
-import ../assembler { assemble }
+import ./shorthand { assemble_shorthand }
 
-// So that a short program fits on one line, a | stands for a line break.
 pub fn loaded(source: Str, arguments: [Int] = [], limits: Limits = Limits {}) -> Machine {
-  Machine.new(assemble(source.replace("|", "\n")), arguments, limits)
+  Machine.new(assemble_shorthand(source), arguments, limits)
 }
 
 pub fn finished(source: Str, arguments: [Int] = [], limits: Limits = Limits {}) -> Machine {

@@ -1,7 +1,6 @@
 // Compares the code that's refused with a plain reading of README.md's rules.
 import random
 import scopemachine { Defect, InvalidCode, Machine }
-import ../assembler { assemble }
 import ./generator { random_program }
 
 fn size_of(opcode: u8) -> Int? {
@@ -58,7 +57,7 @@ fn refusal(code: [u8]) -> InvalidCode? {
 // Damages one program in many ways, and returns the defects that were found.
 fn compare_damaged(seed: Int) -> Set<Defect> {
   var rng = random.new(seed), defects = Set<Defect>()
-  intact = assemble(random_program(seed, 0))
+  intact = random_program(seed)
   for _ in 0..100 {
     size = if rng.chance(0.1) { rng.between(1, 40) } else { intact.size }
     var code = copy intact[..size]

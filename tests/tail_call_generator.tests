@@ -3,6 +3,7 @@
 // Each level has a routine and three procedures, whose frames are of different sizes. The first
 // variable of a procedure or the main program is a name, which can be read and usually written.
 import random { Rng }
+import ./shorthand { assemble_shorthand }
 
 const deepest = 3
 const twins = 3
@@ -10,7 +11,7 @@ const twins = 3
 type Writer { rng: Rng }
 
 // A procedure has one more parameter than its twin's number.
-pub fn random_tail_call_program(seed: Int) -> Text {
+pub fn random_tail_call_program(seed: Int) -> List<u8> {
   var writer = Writer { rng: random.new(seed) }
   var source = """
     begin 0 0 2 | push 0 | duplicate | store 0 0 | store 0 1
@@ -33,7 +34,7 @@ pub fn random_tail_call_program(seed: Int) -> Text {
     }
   }
 
-  source.replace("|", "\n")
+  assemble_shorthand(source)
 }
 
 // Here and below, `named` is the innermost level that has a name.
