@@ -2,8 +2,8 @@ import random
 import scopemachine { CannotStart, InvalidCode, Limits, Machine, Trap }
 import ../assembler { assemble }
 import ./array_generator { random_array_program }
-import ./generator { random_program }
 import ./plain { Plain }
+import ./scope_generator { random_scope_program }
 import ./tail_call_generator { random_tail_call_program }
 
 const max_instructions = 400
@@ -49,7 +49,7 @@ test "the machine agrees with a plain one after every instruction" (
   seed: Int,
   arguments: Arguments,
 ) {
-  _ = compared(random_program(seed, arguments.size), arguments, Limits {}, 1)
+  _ = compared(random_scope_program(seed, arguments.size), arguments, Limits {}, 1)
 }
 
 test "it agrees however the run is cut up, and however small its memory is" (
@@ -60,7 +60,7 @@ test "it agrees however the run is cut up, and however small its memory is" (
   frames: u8,
 ) {
   _ = compared(
-    random_program(seed, arguments.size),
+    random_scope_program(seed, arguments.size),
     arguments,
     Limits { words: u32(words) + u32(max(arguments.size, 4)), frames: u32(frames) + 1 },
     Int(stride) + 1,
@@ -70,7 +70,7 @@ test "it agrees however the run is cut up, and however small its memory is" (
 test "the random programs reach the cases that matter" {
   var traps = Set<Trap>(), long_runs = 0, runs_with_many_reloads = 0
   for seed in 0..1000 {
-    plain = compared(random_program(seed), [], Limits { words: 48, frames: 14 }, 50)
+    plain = compared(random_scope_program(seed), [], Limits { words: 48, frames: 14 }, 50)
     if plain.status is :trapped(trap) { traps.add(trap) }
     if plain.cycles.instructions >= max_instructions { long_runs += 1 }
     if plain.cycles.register_loads > 2 * plain.cycles.mark_writes { runs_with_many_reloads += 1 }
@@ -87,7 +87,7 @@ test "a program with damaged bytes is refused, or runs as it does on the plain m
   arguments: Arguments,
 ) {
   var rng = random.new(seed)
-  intact = random_program(seed, arguments.size)
+  intact = random_scope_program(seed, arguments.size)
   for _ in 0..20 {
     var code = copy intact
     for _ in 0..3 { code[rng.below(code.size)] = u8(rng.below(0x56)) }
@@ -154,7 +154,8 @@ test "each run stops at its first allowance, and no division into runs changes t
   seed: Int,
   allowances: [(u8, u8?)],
 ) {
-  code = each(random_program(seed), random_array_program(seed), random_tail_call_program(seed))
+  code =
+    each(random_scope_program(seed), random_array_program(seed), random_tail_call_program(seed))
   limits = Limits { words: 1000 }
   var divided = Machine.new(code, [], limits), plain = Plain.new(code, [], limits)
   for (instructions, cycles) in allowances {

@@ -1,7 +1,7 @@
 // Compares the code that's refused with a plain reading of README.md's rules.
 import random
 import scopemachine { Defect, InvalidCode, Machine }
-import ./generator { random_program }
+import ./scope_generator { random_scope_program }
 
 fn size_of(opcode: u8) -> Int? {
   match opcode {
@@ -57,7 +57,7 @@ fn refusal(code: [u8]) -> InvalidCode? {
 // Damages one program in many ways, and returns the defects that were found.
 fn compare_damaged(seed: Int) -> Set<Defect> {
   var rng = random.new(seed), defects = Set<Defect>()
-  intact = random_program(seed)
+  intact = random_scope_program(seed)
   for _ in 0..100 {
     size = if rng.chance(0.1) { rng.between(1, 40) } else { intact.size }
     var code = copy intact[..size]

@@ -2,17 +2,15 @@
 //
 // Each level has a routine and three procedures, whose frames are of different sizes. The first
 // variable of a procedure or the main program is a name, which can be read and usually written.
-import random { Rng }
 import ./shorthand { assemble_shorthand }
+import ./writer { Writer }
 
 const deepest = 3
 const twins = 3
 
-type Writer { rng: Rng }
-
 // A procedure has one more parameter than its twin's number.
 pub fn random_tail_call_program(seed: Int) -> List<u8> {
-  var writer = Writer { rng: random.new(seed) }
+  var writer = Writer.new(seed)
   var source = """
     begin 0 0 2 | push 0 | duplicate | store 0 0 | store 0 1
       again: {writer.statement(0)} | push 100 | {writer.call(0)}
@@ -39,13 +37,13 @@ pub fn random_tail_call_program(seed: Int) -> List<u8> {
 
 // Here and below, `named` is the innermost level that has a name.
 fn Writer.statement(edit self, named: Int) -> Text {
-  outer = @rng.between(0, named)
+  outer = @visible_level(named)
   match @rng.below(40) {
     0..=7 => "{@call(named)} | drop"
     8..=15 => "load {outer} 0 | output"
-    16..=23 => "push {@rng.below(100)} | store {outer} 0"
+    16..=23 => "{@push_number()} | store {outer} 0"
     24..=31 => "push 1 | push {@rng.below(5)} | array 1"
-    32..=38 => "push {@rng.below(100)}"
+    32..=38 => @push_number()
     else => "tail_call p{@rng.between(1, deepest)}_{@rng.below(twins)}"
   }
 }
@@ -64,11 +62,11 @@ fn Writer.with_arguments(edit self, instruction: Str, level: Int, named: Int) ->
   twin = @rng.below(twins)
   var text = ""
   for _ in 0..=twin {
-    outer = @rng.between(0, named)
+    outer = @visible_level(named)
     text += match @rng.below(4) {
       0 => "routine r{min(outer + 1, deepest)} | "
       1 => "reference {outer} 0 | "
-      else => "push {@rng.below(100)} | "
+      else => "{@push_number()} | "
     }
   }
 
