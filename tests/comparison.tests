@@ -1,12 +1,13 @@
 import random
 import scopemachine { CannotStart, InvalidCode, Limits, Machine, Trap }
-import ../assembler { assemble }
+import ../assembler { InvalidLine, assemble }
 import ./array_generator { random_array_program }
 import ./plain { Plain }
 import ./scope_generator { random_scope_program }
 import ./tail_call_generator { random_tail_call_program }
 
 const max_instructions = 400
+const tail_call_byte: u8 = 0x46
 
 type Arguments = List<Int> where it.size <= 255
 
@@ -45,6 +46,36 @@ fn compared(code: [u8], arguments: [Int], limits: Limits, stride: Int) -> Plain 
   plain
 }
 
+// What the programs of one generator came to.
+data Survey {
+  traps: Set<Trap> = Set(),
+  tail_call_traps: Set<Trap> = Set(),
+  long_runs: Int = 0,
+  notable_runs: Int = 0,
+}
+
+// Compares a thousand programs, to see that their generator still reaches the cases that matter.
+fn surveyed(
+  generate: fn(Int) -> List<u8> fails InvalidLine,
+  limits: Limits,
+  is_notable: fn(Plain) -> Bool,
+) -> Survey {
+  var survey = Survey {}
+  for seed in 0..1000 {
+    code = generate(seed)
+    plain = compared(code, [], limits, 50)
+    if plain.status is :trapped(trap) {
+      survey.traps.add(trap)
+      if code.get(plain.address) == tail_call_byte { survey.tail_call_traps.add(trap) }
+    }
+
+    if plain.cycles.instructions >= max_instructions { survey.long_runs += 1 }
+    if is_notable(plain) { survey.notable_runs += 1 }
+  }
+
+  survey
+}
+
 test "the machine agrees with a plain one after every instruction" (
   seed: Int,
   arguments: Arguments,
@@ -67,18 +98,16 @@ test "it agrees however the run is cut up, and however small its memory is" (
   )
 }
 
-test "the random programs reach the cases that matter" {
-  var traps = Set<Trap>(), long_runs = 0, runs_with_many_reloads = 0
-  for seed in 0..1000 {
-    plain = compared(random_scope_program(seed), [], Limits { words: 48, frames: 14 }, 50)
-    if plain.status is :trapped(trap) { traps.add(trap) }
-    if plain.cycles.instructions >= max_instructions { long_runs += 1 }
-    if plain.cycles.register_loads > 2 * plain.cycles.mark_writes { runs_with_many_reloads += 1 }
-  }
+test "the programs with passed procedures reach the cases that matter" {
+  survey = surveyed(
+    seed => random_scope_program(seed),
+    Limits { words: 48, frames: 14 },
+    plain => plain.cycles.register_loads > 2 * plain.cycles.mark_writes,
+  )
 
-  expect long_runs >= 100 and runs_with_many_reloads >= 20
+  expect survey.long_runs >= 100 and survey.notable_runs >= 20
   for trap in [Trap.frame_ended, :not_a_variable, :wrong_kind, :out_of_words, :out_of_frames] {
-    expect traps.has(trap)
+    expect survey.traps.has(trap)
   }
 }
 
@@ -110,17 +139,15 @@ test "they agree after every instruction of a program with arrays, in any memory
 }
 
 test "the programs with arrays reach the cases that matter" {
-  var traps = Set<Trap>(), long_runs = 0, runs_with_many_owners = 0
-  for seed in 0..1000 {
-    plain = compared(random_array_program(seed), [], Limits { words: 250 }, 50)
-    if plain.status is :trapped(trap) { traps.add(trap) }
-    if plain.cycles.instructions >= max_instructions { long_runs += 1 }
-    if plain.call_chain().count(frame => frame.arrays.size > 0) > 2 { runs_with_many_owners += 1 }
-  }
+  survey = surveyed(
+    random_array_program,
+    Limits { words: 250 },
+    plain => plain.call_chain().count(frame => frame.arrays.size > 0) > 2,
+  )
 
-  expect long_runs >= 100 and runs_with_many_owners >= 50
+  expect survey.long_runs >= 100 and survey.notable_runs >= 50
   for trap in [Trap.frame_ended, :wrong_dimensions, :out_of_bounds, :wrong_kind, :out_of_words] {
-    expect traps.has(trap)
+    expect survey.traps.has(trap)
   }
 }
 
@@ -134,19 +161,15 @@ test "they agree after every instruction of a program with tail calls, in any me
 }
 
 test "the programs with tail calls reach the cases that matter" {
-  var traps = Set<Trap>(), long_runs = 0, runs_with_many_answers = 0
-  for seed in 0..1000 {
-    code = random_tail_call_program(seed)
-    plain = compared(code, [], Limits { words: 30 }, 50)
-    if plain.status is :trapped(trap) and code[plain.address] == 0x46 { traps.add(trap) }
-    if plain.cycles.instructions >= max_instructions { long_runs += 1 }
+  // The main program outputs its waiting operand, which is 100, after each answer.
+  survey = surveyed(
+    random_tail_call_program,
+    Limits { words: 30 },
+    plain => plain.results.count(number => number == 100) > 2,
+  )
 
-    // The main program outputs its waiting operand after each answer.
-    if plain.results.count(number => number == 100) > 2 { runs_with_many_answers += 1 }
-  }
-
-  expect long_runs >= 300 and runs_with_many_answers >= 150
-  expect traps
+  expect survey.long_runs >= 300 and survey.notable_runs >= 150
+  expect survey.tail_call_traps
     == Set.of([Trap.no_caller, :no_such_level, :missing_operand, :out_of_words, :frame_ended])
 }
 
