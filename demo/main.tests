@@ -1,21 +1,16 @@
 import system { FakeLog, FakeStdout }
 import tasks
-
-fn results_of(source: Str, argument: Int) -> List<Int> {
-  var machine = Machine.new(assemble(source), [argument])
-  expect machine.run(1_000_000) == :halted
-  copy machine.results()
-}
+import ../tests/helpers { results_of }
 
 test "man or boy gives the published answers" {
   for k, answer in [1, 0, -2, 0, 1, 0, 1, -1, -10, -30, -67, -138, -291] {
-    expect results_of(man_or_boy, k) == [answer]
+    expect results_of(man_or_boy, [k]) == [answer]
   }
 }
 
 test "Jensen's device sums the squares" (count: u8) {
   n = Int(count)
-  expect results_of(jensen, n) == [n * (n + 1) * (2 * n + 1) / 6]
+  expect results_of(jensen, [n]) == [n * (n + 1) * (2 * n + 1) / 6]
 }
 
 test "the matrix product is right at each size" {
@@ -28,7 +23,7 @@ test "the matrix product is right at each size" {
     }
   }
 
-  expect results_of(matrix, n) == expected
+  expect results_of(matrix, [n]) == expected
 }
 
 test "the demo shows each outcome" {

@@ -1,11 +1,5 @@
 import scopemachine { Array, ArrayId, Bounds, Cycles, InvalidCode, Limits }
-import ./helpers { finished, loaded, results_of, trap_of }
-
-const smallest = Int.min_value()
-const largest = Int.max_value()
-
-// Pushes a new array, with the bounds 1:2.
-const pair = "push 1 | push 2 | array 1"
+import ./helpers { halted, largest, loaded, pair, results_of, smallest, trap_of }
 
 fn matrix_of(lower_1: Int, upper_1: Int, lower_2: Int, upper_2: Int) -> Text {
   source = "begin 0 4 0 | load 0 0 | load 0 1 | load 0 2 | load 0 3 | array 2 | halt"
@@ -78,7 +72,7 @@ test "a loop can make arrays for good, if each has a frame of its own" {
 }
 
 test "each frame lists its own arrays, and a word shows its place there even after it has ended" {
-  machine = finished("""
+  machine = halted("""
     begin 0 0 0 | {pair} | call make | call keep
     make: begin 1 0 0 | {pair} | {pair} | leave
     keep: begin 1 2 1 | push 3 | push 3 | array 1 | push 1 | push 0 | array 1 | store 1 2 | halt
@@ -137,7 +131,7 @@ test "a matrix is made under a waiting operand, written and measured" {
 }
 
 test "what `bounds` pushes makes another array with the same bounds" {
-  machine = finished("begin 0 0 0 | {pair} | bounds 1 | array 1 | halt")
+  machine = halted("begin 0 0 0 | {pair} | bounds 1 | array 1 | halt")
   expect machine.call_chain()[0].arrays is [first, second] and first == second
 }
 

@@ -1,8 +1,5 @@
 import scopemachine { CannotStart, Limits, Machine }
-import ./helpers { loaded, results_of, trap_of }
-
-const smallest = Int.min_value()
-const largest = Int.max_value()
+import ./helpers { largest, loaded, results_of, smallest, trap_of }
 
 fn calculated(left: Int, operation: Str, right: Int) -> Text {
   var machine = loaded("begin 0 0 0 | push {left} | push {right} | {operation} | output | halt")
@@ -118,7 +115,8 @@ test "an endless program stops when its instructions are used up, and can carry 
 test "a halt or a trap is final" {
   var machine = loaded("begin 0 0 0 | {each("halt", "drop")} | push 1 | output")
   status = machine.run(9)
-  expect machine.run(9) == status and machine.address() == 5 and machine.results().is_empty()
+  expect machine.run(each(0, 9)) == status
+  expect machine.address() == 5 and machine.results().is_empty()
 }
 
 test "a copy of a machine carries on apart from the original" {

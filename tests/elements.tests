@@ -1,15 +1,10 @@
 import scopemachine { ArrayId, Element, Limits, Status, Value }
-import ./helpers { finished, loaded, results_of, trap_of }
-
-const smallest = Int.min_value()
-const largest = Int.max_value()
-
-// Pushes a new array, with the bounds 1:2.
-const pair = "push 1 | push 2 | array 1"
+import ./helpers { ended_with, halted, largest, loaded, pair, results_of, smallest, trap_of }
 
 test "subscripts reach their own element or trap, and writing it changes nothing else" {
   (i, j, k) = (each(-2..=1), each(0..=4), each(4..=7))
-  machine = finished("""
+  is_within = -1 <= i <= 0 and 1 <= j <= 3 and 5 <= k <= 6
+  machine = ended_with(if is_within { :halted } else { :trapped(:out_of_bounds) }, """
     begin 0 0 1 | {pair} | push 99
       push -1 | push 0 | push 1 | push 3 | push 5 | push 6 | array 3 | {pair} | drop
       push {i} | push {j} | push {k} | element 3 | write | halt
@@ -43,7 +38,7 @@ test "a[i] can be passed by name, and written for each i" {
 }
 
 test "an element's reference is an argument like any other, and shows both its places" {
-  machine = finished("""
+  machine = halted("""
     begin 0 0 0 | {pair} | {pair} | {pair} | push 2 | element 1 | call first
     first: begin 1 1 1 | push 4 | store 1 0
       {each("reference 1 0", "reference 1 1 | push -1 | index")} | call second
@@ -133,8 +128,8 @@ test "reaching an element costs the same at any size, number of arrays and depth
   source += "push 1 | push {each(1, 100_000)} | array 1 | store 0 0"
   for level in 1..=each(0, 31) { source += "| call p{level} | p{level}: begin {level} 0 0" }
 
-  before = finished("{source} | halt").cycles()
-  after = finished("{source} | push 5 | load 0 0 | push 1 | element 1 | write | halt").cycles()
+  before = halted("{source} | halt").cycles()
+  after = halted("{source} | push 5 | load 0 0 | push 1 | element 1 | write | halt").cycles()
   expect after.memory() == before.memory() + 6
 }
 
@@ -142,7 +137,7 @@ test "reaching an element costs the same at any size, number of arrays and depth
 // cost.
 fn outcome(setup: Str, instruction: Str) -> Text {
   ending = "halt | ended: begin 1 0 0 | {pair} | leave"
-  before = finished("begin 0 0 1 | {setup} | {ending}")
+  before = halted("begin 0 0 1 | {setup} | {ending}")
   var machine =
     loaded("begin 0 0 1 | {setup} | {instruction} | {ending}", [], Limits { words: 100 })
   :trapped(trap) = machine.run(99) else return "none"

@@ -1,4 +1,4 @@
-import ./helpers { finished, results_of, serials, trap_of }
+import ./helpers { halted, results_of, serials, trap_of }
 
 test "an outward jump ends all the frames in between" {
   source = """
@@ -15,7 +15,7 @@ test "an outward jump ends all the frames in between" {
 }
 
 test "a jump to a passed label brings back a chain that wasn't visible" {
-  machine = finished("""
+  machine = halted("""
     begin 0 0 0 | call outer
     outer: begin 1 0 0 | call inner
     inner: begin 2 0 0 | label 2 back | call other | back: halt

@@ -1,6 +1,6 @@
 // slow/caller.sh tests that another program can print these at all.
 import scopemachine { Bounds, Value }
-import ./helpers { finished }
+import ./helpers { halted }
 
 // These have no text of their own, so Stet prints them by their parts.
 data Array { bounds: List<Bounds>, elements: List<Value> }
@@ -22,12 +22,12 @@ test "a frame prints on one line, as any record would" (frame: scopemachine.Fram
 }
 
 test "a long array prints in full, on one line" {
-  printed = "{finished("begin 0 0 0 | push 1 | push 5000 | array 1 | halt").call_chain()}"
+  printed = "{halted("begin 0 0 0 | push 1 | push 5000 | array 1 | halt").call_chain()}"
   expect printed.count("unset") == 5000 and not printed.has('\n')
 }
 
 test "an outline prints with every field named" {
-  expect "{finished("begin 0 0 0 | call p | p: begin 1 0 0 | halt").call_outline()}"
+  expect "{halted("begin 0 0 0 | call p | p: begin 1 0 0 | halt").call_outline()}"
     == `[Outline { serial: 0, level: 0, enclosing: none, procedure: 0 }, `
       + `Outline { serial: 1, level: 1, enclosing: some(0), procedure: 10 }]`
 }

@@ -1,5 +1,5 @@
 import scopemachine { Destination }
-import ./helpers { finished, results_of, serials, trap_of }
+import ./helpers { ended_with, halted, results_of, serials, trap_of }
 
 // The first call of `outer` passes its `show` to the second, which calls it.
 const passed_to_a_twin = """
@@ -18,7 +18,7 @@ test "a passed procedure sees the variables of the place where it was created" {
 }
 
 test "the scope chain of a passed procedure skips its caller" {
-  machine = finished("{passed_to_a_twin} | halt")
+  machine = halted("{passed_to_a_twin} | halt")
   expect serials(machine.call_chain()) == [0, 1, 2, 3]
   expect serials(machine.scope_chain()) == [0, 1, 3]
   expect machine.call_chain()[2].variables[1] == :procedure(Destination { address: 86, frame: 1 })
@@ -42,8 +42,8 @@ const maker = "make: begin 1 0 0 | procedure inner | leave | inner: begin 2 0 0 
 
 test "calling a procedure whose enclosing frame has ended traps, but keeping it doesn't" {
   source = "begin 0 0 1 | call make | store 0 0 | load 0 0 | apply 0 | {maker}"
-  var machine = finished(source)
-  expect machine.run(0) == :trapped(:frame_ended) and machine.address() == 18
+  machine = ended_with(:trapped(:frame_ended), source)
+  expect machine.address() == 18
   expect serials(machine.call_chain()) == [0]
 }
 

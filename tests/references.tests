@@ -1,5 +1,5 @@
 import scopemachine { Variable }
-import ./helpers { finished, results_of, trap_of }
+import ./helpers { halted, results_of, trap_of }
 
 test "a reference parameter reads and writes the caller's variable" {
   source = """
@@ -11,7 +11,7 @@ test "a reference parameter reads and writes the caller's variable" {
 }
 
 test "a reference that's passed on still leads straight to its variable" {
-  machine = finished("""
+  machine = halted("""
     begin 0 0 2 | reference 0 1 | call first
     first: begin 1 1 0 | reference 1 0 | call second
     second: begin 1 1 0 | halt
@@ -40,7 +40,7 @@ test "each way to reach a variable works far into the largest frame" {
       push 7 | reference 0 {offset} | push {65789 - offset} | index | write | halt
     """
 
-  machine = finished(source, List.filled(255, 0))
+  machine = halted(source, List.filled(255, 0))
   variables = machine.call_chain()[0].variables
   expect machine.results() == [5, 6]
   expect variables[offset] == :integer(6) and variables.last() == :integer(7)

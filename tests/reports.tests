@@ -1,9 +1,9 @@
 import scopemachine { Cycles, Frame, Machine, Outline }
 import tasks
-import ./helpers { finished, loaded, serials }
+import ./helpers { halted, loaded, serials }
 
 test "the call chain has every frame, and the scope chain only the visible ones" {
-  machine = finished("""
+  machine = halted("""
     begin 0 0 0 | push 7 | call outer
     outer: begin 1 1 1 | call first
     first: begin 2 0 0 | call second
@@ -21,7 +21,7 @@ test "the call chain has every frame, and the scope chain only the visible ones"
 }
 
 test "an outline has each frame's serial, level, enclosing frame and procedure" {
-  machine = finished("""
+  machine = halted("""
     begin 0 0 0 | call p | halt
     p: begin 1 0 0 | call q
     q: begin 2 0 0 | call r
@@ -48,7 +48,7 @@ fn after_many(work: Str) -> Machine {
     done: halt
     """
 
-  finished(source, [30_000])
+  halted(source, [30_000])
 }
 
 // A test measures this time in steps, so it doesn't depend on the host.
@@ -60,8 +60,8 @@ fn expect_quick(outline: fn() -> List<Outline>) {
 
 test "an outline is quick, whatever its frames hold" {
   machine = each(
-    finished("begin 0 0 65535 | halt"),
-    finished("begin 0 0 0 | push 1 | push 100000 | array 1 | halt"),
+    halted("begin 0 0 65535 | halt"),
+    halted("begin 0 0 0 | push 1 | push 100000 | array 1 | halt"),
     after_many("push 1 | push 0 | array 1 | drop"),
     after_many("push 1"),
     after_many("push 1 | output"),
@@ -78,7 +78,7 @@ test "the scope chain's outline is quick, however many frames it leaves out" {
 }
 
 test "a call writes its mark and variables, and a return reads the marks that it needs" {
-  machine = finished("""
+  machine = halted("""
     begin 0 0 0 | call outer | halt
     outer: begin 1 0 0 | push 7 | call sibling | leave
     sibling: begin 1 1 2 | load 1 0 | leave

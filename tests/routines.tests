@@ -1,4 +1,4 @@
-import ./helpers { finished, loaded, results_of, serials, trap_of }
+import ./helpers { ended_with, loaded, results_of, serials, trap_of }
 
 test "a routine is evaluated on every read, and not before" {
   source = """
@@ -60,13 +60,13 @@ test "an expression keeps its operands while one routine answers with another" {
 }
 
 test "assigning to an expression traps at the assignment" {
-  var machine = finished("""
+  machine = ended_with(:trapped(:not_a_variable), """
     begin 0 0 0 | routine three | call set
     set: begin 1 1 0 | push 1 | store 1 0
     three: begin 1 0 0 | push 3 | leave
     """)
 
-  expect machine.run(0) == :trapped(:not_a_variable) and machine.address() == 29
+  expect machine.address() == 29
   expect serials(machine.call_chain()) == [0, 1]
 }
 
@@ -91,13 +91,13 @@ test "a routine whose enclosing frame has ended traps" {
 }
 
 test "a routine's answer can't belong to the routine's own frame, which has ended by then" {
-  var machine = finished("""
+  machine = ended_with(:trapped(:frame_ended), """
     begin 0 0 0 | push 1 | routine outer | {each("read", "write")}
     outer: begin 1 0 1 | push 2 | store 1 0 | {each("routine inner", "reference 1 0")} | leave
     inner: begin 2 0 0 | halt
     """)
 
-  expect machine.run(0) == :trapped(:frame_ended) and machine.address() == 19
+  expect machine.address() == 19
 }
 
 test "a routine can't be stored" {

@@ -1,5 +1,5 @@
-import scopemachine { Cycles, InvalidCode, Limits, Trap }
-import ./helpers { finished, loaded, results_of, serials, trap_of }
+import scopemachine { Cycles, InvalidCode, Limits, Status, Trap }
+import ./helpers { ended_with, halted, loaded, pair, results_of, serials, trap_of }
 
 const sum = """
   begin 0 1 0 | load 0 0 | push 0 | call sum | output | halt
@@ -9,12 +9,6 @@ const sum = """
     done: load 1 1 | leave
   """
 
-fn results_within(limits: Limits, source: Str, arguments: [Int] = []) -> List<Int> {
-  var machine = loaded(source, arguments, limits)
-  expect machine.run(1_000_000) == :halted
-  copy machine.results()
-}
-
 test "five million rounds need no more frames or words than two" {
   (rounds, total) = each((2, 3), (5_000_000, 12_500_002_500_000))
   var machine = loaded(sum, [rounds], Limits { frames: 2, words: 6 })
@@ -22,7 +16,7 @@ test "five million rounds need no more frames or words than two" {
 }
 
 test "a tail call costs a mark read, and then what a call costs" {
-  machine = finished(sum, [3])
+  machine = halted(sum, [3])
   expect machine.results() == [6]
   expect machine.cycles() == Cycles {
     instructions: 36,
@@ -46,8 +40,8 @@ test "frames of different sizes take turns, while the caller's operand waits" {
       no: leave
     """
 
-  expect results_within(Limits { frames: 2 }, source, [1000]) == [101]
-  expect results_within(Limits { frames: 2 }, source, [1001]) == [100]
+  expect results_of(source, [1000], Limits { frames: 2 }) == [101]
+  expect results_of(source, [1001], Limits { frames: 2 }) == [100]
 }
 
 test "an inner procedure keeps its enclosing frame, and can hand over to an outer one" {
@@ -61,7 +55,7 @@ test "an inner procedure keeps its enclosing frame, and can hand over to an oute
     double: begin 1 1 0 | load 1 0 | duplicate | add | leave
     """
 
-  expect results_within(Limits { frames: 3 }, source) == [10, 20]
+  expect results_of(source, [], Limits { frames: 3 }) == [10, 20]
 }
 
 test "a routine hands over to a procedure, whose answer is written and read" {
@@ -72,8 +66,8 @@ test "a routine hands over to a procedure, whose answer is written and read" {
     p: begin 1 1 0 | push 42 | store 1 0 | load 1 0 | output | push 0 | leave
     """
 
-  var machine = finished(source, [], Limits { frames: 3 })
-  expect machine.run(0) == :halted and machine.results() == [42]
+  machine = halted(source, [], Limits { frames: 3 })
+  expect machine.results() == [42]
   expect machine.call_chain()[0].variables == [:unset, :integer(42)]
 }
 
@@ -86,7 +80,7 @@ test "each round's array is given up" {
       done: push 7 | leave
     """
 
-  expect results_within(Limits { words: 105 }, source) == [7]
+  expect results_of(source, [], Limits { words: 105 }) == [7]
 }
 
 const to_a_larger_frame = """
@@ -96,14 +90,14 @@ const to_a_larger_frame = """
   """
 
 test "nothing is left over in the variables, and only the new ones have to fit" {
-  var machine = finished(to_a_larger_frame, [], Limits { words: 5 })
-  expect machine.run(0) == :trapped(:unset_variable) and machine.address() == 48
+  machine = ended_with(:trapped(:unset_variable), to_a_larger_frame, [], Limits { words: 5 })
+  expect machine.address() == 48
   expect machine.call_chain()[1].variables == [:integer(9), :unset, :unset, :unset, :unset]
 }
 
 test "if they don't fit, the running frame stays as it was" {
-  var machine = finished(to_a_larger_frame, [], Limits { words: 4 })
-  expect machine.run(0) == :trapped(:out_of_words) and machine.address() == 38
+  machine = ended_with(:trapped(:out_of_words), to_a_larger_frame, [], Limits { words: 4 })
+  expect machine.address() == 38
   expect machine.call_chain()[1].variables == [:unset, :integer(8), :unset]
 }
 
@@ -121,19 +115,18 @@ test "its address is checked as a call's is" {
 }
 
 test "a procedure that's nested in the running one traps, since its enclosing frame would end" {
-  var machine = finished("{calls_q} | q: begin 2 0 0 | push 0 | leave")
-  expect machine.run(0) == :trapped(:frame_ended) and machine.address() == 25
+  machine = ended_with(:trapped(:frame_ended), "{calls_q} | q: begin 2 0 0 | push 0 | leave")
+  expect machine.address() == 25
   expect serials(machine.scope_chain()) == [0, 1]
 }
 
 test "that trap's message doesn't speak of a word, or say that a live frame must have ended" {
-  var machine = finished("""
+  machine = ended_with(:trapped(:frame_ended), """
     begin 0 0 0 | call p | output | halt
     p: begin 1 0 0 | tail_call q
     q: begin 2 0 0 | push 7 | leave
     """)
 
-  expect machine.run(0) == :trapped(:frame_ended)
   expect machine.address() == 17 and machine.call_chain().size == 2
   expect Trap.frame_ended.message
     == "the frame that this needs has ended, or a tail call would end it"
@@ -151,7 +144,7 @@ test "the traps come in order, cost no cycles, and leave the frames as they were
 
   source = """
     begin 0 0 0 | {first}
-    p: begin 1 0 1 | inside: push 1 | push 2 | array 1 | push 3 | tail_call q
+    p: begin 1 0 1 | inside: {pair} | push 3 | tail_call q
     q: begin {header} | halt
     """
 
@@ -179,30 +172,27 @@ fn each_passed_word(level: Int) -> (Text, Text) {
 test "an argument traps when it's used if it belongs to the frame that was given up, and only then" {
   level = each(0, 1)
   (argument, use) = each_passed_word(level)
-  array = "push 1 | push 2 | array 1"
   source = """
-    begin 0 0 1 | {array} | store 0 0 | call p | out: halt
-    p: begin 1 0 1 | {array} | store 1 0 | {argument} | tail_call q
-    q: begin 1 1 0 | {array} | push 7 | output | {use} | halt
+    begin 0 0 1 | {pair} | store 0 0 | call p | out: halt
+    p: begin 1 0 1 | {pair} | store 1 0 | {argument} | tail_call q
+    q: begin 1 1 0 | {pair} | push 7 | output | {use} | halt
     inner0: begin 1 0 0 | halt
     inner1: begin 2 0 0 | halt
     """
 
-  var machine = finished(source)
-  expect machine.results() == [7]
-  expect machine.run(0) == if level == 0 { :halted } else { :trapped(:frame_ended) }
+  status: Status = if level == 0 { :halted } else { :trapped(:frame_ended) }
+  expect ended_with(status, source).results() == [7]
 }
 
 test "the callers' arrays stay, and still take their words" {
   source = """
     begin 0 0 0 | push 1 | push 3 | array 1 | call p
-    p: begin 1 0 0 | push 1 | push 2 | array 1 | tail_call q
+    p: begin 1 0 0 | {pair} | tail_call q
     q: begin 1 0 9 | halt
     """
 
   expect trap_of(source, Limits { words: 14 }) == :out_of_words
-  var machine = finished(source, [], Limits { words: 15 })
-  expect machine.run(0) == :halted
+  machine = halted(source, [], Limits { words: 15 })
   expect machine.call_chain().map(frame => frame.arrays.size) == [1, 0]
 }
 
@@ -213,12 +203,11 @@ test "the arguments keep their order, even if they overlap the place that they m
     q: begin 1 3 1 | halt
     """
 
-  expect finished(source).call_chain()[1].variables
-    == [:integer(1), :integer(2), :integer(3), :unset]
+  expect halted(source).call_chain()[1].variables == [:integer(1), :integer(2), :integer(3), :unset]
 }
 
 test "a passed procedure's tail call stays in its own chain, and doesn't load the caller's" {
-  machine = finished("""
+  machine = halted("""
     begin 0 0 0 | push 7 | call outer
     outer: begin 1 1 0 | procedure passed | call other
     passed: begin 2 0 0 | tail_call sibling
@@ -233,11 +222,11 @@ test "a passed procedure's tail call stays in its own chain, and doesn't load th
 }
 
 test "a trap on the answer is reported at the write that called the routine" {
-  var machine = finished("""
+  machine = ended_with(:trapped(:not_a_variable), """
     begin 0 0 0 | push 1 | routine r | write
     r: begin 1 0 0 | tail_call three
     three: begin 1 0 0 | push 3 | leave
     """)
 
-  expect machine.run(0) == :trapped(:not_a_variable) and machine.address() == 19
+  expect machine.address() == 19
 }
