@@ -26,7 +26,7 @@ test "a run that has used its cycles is ready, even if the counts are full" {
   expect processor.status == :trapped(:out_of_cycles) and processor.position == 3
 }
 
-test "the instruction that passes the limit is finished, and counted in full" {
+test "the instruction that fills the counts is finished, and counted in full" {
   room = each(1, 2, 65537)
   var processor = worn("begin 0 0 0 | call p | p: begin 1 0 65535 | halt", room)
   processor.run(9)
@@ -34,7 +34,7 @@ test "the instruction that passes the limit is finished, and counted in full" {
   expect processor.cycles().memory() == work_limit - room + 65536
 }
 
-test "no instruction starts after a large array has passed the limit" {
+test "no instruction starts after a large array has filled the counts" {
   room = each(4, 1 << 18, 1_000_005)
   var processor = worn("begin 0 0 0 | push 1 | push 1000000 | array 1 | halt", room)
   processor.run(9)
@@ -42,7 +42,7 @@ test "no instruction starts after a large array has passed the limit" {
   expect processor.cycles().memory() == work_limit - room + 1_000_002
 }
 
-test "a run that's cut into short batches near the limit does all that it was allowed" {
+test "a run that's cut into short batches by nearly full counts does all that it was allowed" {
   var processor = worn("begin 0 0 0 | again: jump again", each(1, 3) * max_instruction_work + 1)
   processor.run(9)
   expect processor.status is :ready and processor.cycles().instructions == 9

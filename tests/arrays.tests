@@ -92,7 +92,7 @@ test "each frame lists its own arrays, and a word shows its place there even aft
   ]
 }
 
-test "a count of 0 is refused" {
+test "`array`, `element` and `bounds` are refused with a count of 0" {
   expect loaded("begin 0 0 0 | halt | {each("array", "element", "bounds")} 0") fails InvalidCode {
     address: 6,
     defect: :no_dimension,
@@ -119,7 +119,7 @@ const matrix = """
 test "a matrix is made under a waiting operand, written and measured" {
   var machine = loaded(matrix, [3, 0, 1])
 
-  // The upper bound is on top, so it's output first. NOTES.md has a question about this.
+  // The upper bound is on top, so it's output first.
   expect machine.run(99) == :halted and machine.results() == [3, 1]
   expect machine.cycles() is Cycles { variable_reads: 11, variable_writes: 12, mark_reads: 3, .. }
   expect machine.call_chain()[0].arrays == [
@@ -135,7 +135,7 @@ test "what `bounds` pushes makes another array with the same bounds" {
   expect machine.call_chain()[0].arrays is [first, second] and first == second
 }
 
-test "the matrix has only its own subscripts and dimensions" {
+test "a matrix accepts only its own subscripts and dimensions" {
   var machine = loaded(matrix, each([3, -1, 4], [0, 0, 1]))
   expect machine.run(99) == :trapped(:out_of_bounds)
   machine = loaded(matrix.replace("bounds 2", "bounds 3"), [3, 0, 1])
@@ -146,7 +146,7 @@ test "the matrix has only its own subscripts and dimensions" {
   }
 }
 
-test "a parameter shares its elements, and a copy doesn't" {
+test "a passed array shares its elements, and a copy doesn't" {
   var machine = loaded("""
     begin 0 0 1 | push 0 | push 1 | array 1 | store 0 0 | load 0 0 | call p | halt
     p: begin 1 1 0 | push 5 | load 1 0 | push 0 | element 1 | write | load 1 0 | copy | store 1 0

@@ -83,7 +83,7 @@ test "the machine agrees with a plain one after every instruction" (
   _ = compared(random_scope_program(seed, arguments.size), arguments, Limits {}, 1)
 }
 
-test "it agrees however the run is cut up, and however small its memory is" (
+test "the machine agrees with a plain one in runs of any length, and in any memory" (
   seed: Int,
   arguments: Arguments,
   stride: u8,
@@ -124,13 +124,13 @@ test "a program with damaged bytes is refused, or runs as it does on the plain m
   }
 }
 
-test "both machines start or refuse each small main program alike" {
+test "the machine starts or refuses each small main program as a plain one does" {
   code = assemble("begin 0 {each(0..3)} {each(0..3)}\npush 1\nhalt")
   limits = Limits { words: u32(each(0..6)), frames: u32(each(0..2)) }
   _ = compared(code, [9, -4, 7][..each(0..=3)], limits, 1) catch CannotStart(_) {}
 }
 
-test "they agree after every instruction of a program with arrays, in any memory" (
+test "the machine agrees with a plain one at each step of a program with arrays" (
   seed: Int,
   words: u8,
 ) {
@@ -151,7 +151,7 @@ test "the programs with arrays reach the cases that matter" {
   }
 }
 
-test "they agree after every instruction of a program with tail calls, in any memory" (
+test "the machine agrees with a plain one at each step of a program with tail calls" (
   seed: Int,
   words: u8,
   frames: u8,

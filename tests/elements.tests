@@ -76,7 +76,7 @@ test "an array whose frame has ended traps, with another in its place" {
   expect machine.run(99) == :trapped(:frame_ended) and machine.address() == 80
 }
 
-test "so does an element's reference, which still shows where it led" {
+test "an element's reference traps once its frame has ended, and still shows where it led" {
   var machine = loaded("""
     begin 0 0 0 | call make | call use | halt
     make: begin 1 0 0 | {pair} | push 2 | element 1 | leave

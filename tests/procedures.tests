@@ -47,7 +47,7 @@ test "calling a procedure whose enclosing frame has ended traps, but keeping it 
   expect serials(machine.call_chain()) == [0]
 }
 
-test "it still traps when a call of the same procedure has taken that frame's place" {
+test "calling a procedure traps even if a twin has taken its ended enclosing frame's place" {
   source = """
     begin 0 0 1 | push 0 | call outer | store 0 0 | push 1 | call outer | halt
     outer: begin 1 1 0

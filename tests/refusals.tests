@@ -73,13 +73,13 @@ test "damaged code is refused exactly when it breaks a rule, and at the right ad
   _ = compare_damaged(seed)
 }
 
-test "the damage causes each defect that short code can have" {
+test "random damage causes each defect that short code can have" {
   var defects = Set<Defect>()
   for seed in 0..30 { defects.add_all(compare_damaged(seed)) }
   expect Defect.all.filter(defect => not defects.has(defect)) == [:too_long]
 }
 
-test "the same goes for every byte as an opcode" {
+test "each byte as an opcode is refused exactly when it breaks a rule" {
   code = concat([[0x40, 0, 0, 0, 0, u8(each(0..256))], List.filled(each(0, 8), u8(0))])
   expect refusal(code) == plain_refusal(code)
 }

@@ -9,7 +9,7 @@ const sum = """
     done: load 1 1 | leave
   """
 
-test "five million rounds need no more frames or words than two" {
+test "five million tail calls need no more frames or words than two" {
   (rounds, total) = each((2, 3), (5_000_000, 12_500_002_500_000))
   var machine = loaded(sum, [rounds], Limits { frames: 2, words: 6 })
   expect machine.run(100_000_000) == :halted and machine.results() == [total]
@@ -28,7 +28,7 @@ test "a tail call costs a mark read, and then what a call costs" {
   }
 }
 
-test "frames of different sizes take turns, while the caller's operand waits" {
+test "frames of different sizes take turns by tail calls, while the caller's operand waits" {
   source = """
     begin 0 1 0 | push 100 | load 0 0 | call even | add | output | halt
     even: begin 1 1 0
@@ -44,7 +44,7 @@ test "frames of different sizes take turns, while the caller's operand waits" {
   expect results_of(source, [1001], Limits { frames: 2 }) == [100]
 }
 
-test "an inner procedure keeps its enclosing frame, and can hand over to an outer one" {
+test "an inner procedure's tail calls keep its enclosing frame, and can go to an outer one" {
   source = """
     begin 0 0 0 | call p | output | halt
     p: begin 1 0 1 | push 0 | store 1 0 | push 4 | call step | load 1 0 | output | leave
@@ -58,7 +58,7 @@ test "an inner procedure keeps its enclosing frame, and can hand over to an oute
   expect results_of(source, [], Limits { frames: 3 }) == [10, 20]
 }
 
-test "a routine hands over to a procedure, whose answer is written and read" {
+test "a routine's tail call gives an answer that's written and read" {
   source = """
     begin 0 0 2 | routine r | call p | halt
     r: begin 1 0 0 | push 1 | tail_call pick
@@ -71,7 +71,7 @@ test "a routine hands over to a procedure, whose answer is written and read" {
   expect machine.call_chain()[0].variables == [:unset, :integer(42)]
 }
 
-test "each round's array is given up" {
+test "a tail call gives up the running frame's arrays" {
   source = """
     begin 0 0 0 | push 1000 | call p | output | halt
     p: begin 1 1 0
@@ -89,13 +89,13 @@ const to_a_larger_frame = """
   q: begin 1 1 4 | load 1 1 | leave
   """
 
-test "nothing is left over in the variables, and only the new ones have to fit" {
+test "a tail call leaves nothing over in the variables, and only the new ones have to fit" {
   machine = ended_with(:trapped(:unset_variable), to_a_larger_frame, [], Limits { words: 5 })
   expect machine.address() == 48
   expect machine.call_chain()[1].variables == [:integer(9), :unset, :unset, :unset, :unset]
 }
 
-test "if they don't fit, the running frame stays as it was" {
+test "a tail call whose variables don't fit leaves the running frame as it was" {
   machine = ended_with(:trapped(:out_of_words), to_a_larger_frame, [], Limits { words: 4 })
   expect machine.address() == 38
   expect machine.call_chain()[1].variables == [:unset, :integer(8), :unset]
@@ -109,18 +109,18 @@ test trap_of {
   "{calls_q} | q: begin 3 1 0 | push 0 | leave"                 => :no_such_level
 }
 
-test "its address is checked as a call's is" {
+test "a tail call's address is checked as a call's is" {
   source = "begin 0 0 0 | push 5 | call p | halt | p: begin 1 0 0 | {each("call", "tail_call")} 0"
   expect loaded(source) fails InvalidCode { address: 25, defect: :not_a_procedure }
 }
 
-test "a procedure that's nested in the running one traps, since its enclosing frame would end" {
+test "a tail call to a procedure that's nested in the running one traps" {
   machine = ended_with(:trapped(:frame_ended), "{calls_q} | q: begin 2 0 0 | push 0 | leave")
   expect machine.address() == 25
   expect serials(machine.scope_chain()) == [0, 1]
 }
 
-test "that trap's message doesn't speak of a word, or say that a live frame must have ended" {
+test "the message of frame_ended is true of a tail call to a nested procedure" {
   machine = ended_with(:trapped(:frame_ended), """
     begin 0 0 0 | call p | output | halt
     p: begin 1 0 0 | tail_call q
@@ -133,7 +133,7 @@ test "that trap's message doesn't speak of a word, or say that a live frame must
 }
 
 // Each line has the faults of all those below it.
-test "the traps come in order, cost no cycles, and leave the frames as they were" {
+test "a tail call's traps come in order, cost no cycles, and leave the frames as they were" {
   (first, header, trap) = each(
     ("jump inside", "3 3 9", Trap.no_caller),
     ("call p", "3 3 9", Trap.no_such_level),
@@ -169,7 +169,7 @@ fn each_passed_word(level: Int) -> (Text, Text) {
   )
 }
 
-test "an argument traps when it's used if it belongs to the frame that was given up, and only then" {
+test "a tail call's argument traps when it's used, exactly if it belongs to the frame that ended" {
   level = each(0, 1)
   (argument, use) = each_passed_word(level)
   source = """
@@ -184,7 +184,7 @@ test "an argument traps when it's used if it belongs to the frame that was given
   expect ended_with(status, source).results() == [7]
 }
 
-test "the callers' arrays stay, and still take their words" {
+test "a tail call keeps the callers' arrays, which still take their words" {
   source = """
     begin 0 0 0 | push 1 | push 3 | array 1 | call p
     p: begin 1 0 0 | {pair} | tail_call q
@@ -196,7 +196,7 @@ test "the callers' arrays stay, and still take their words" {
   expect machine.call_chain().map(frame => frame.arrays.size) == [1, 0]
 }
 
-test "the arguments keep their order, even if they overlap the place that they move to" {
+test "a tail call's arguments keep their order, even if they overlap the place that they move to" {
   source = """
     begin 0 0 0 | call p
     p: begin 1 0 {each(0..=4)} | push 1 | push 2 | push 3 | tail_call q
@@ -221,7 +221,7 @@ test "a passed procedure's tail call stays in its own chain, and doesn't load th
   expect machine.cycles().register_loads == 1 + 1 + 2 + 1
 }
 
-test "a trap on the answer is reported at the write that called the routine" {
+test "after a routine's tail call, a trap on its answer is reported at the write that called it" {
   machine = ended_with(:trapped(:not_a_variable), """
     begin 0 0 0 | push 1 | routine r | write
     r: begin 1 0 0 | tail_call three
