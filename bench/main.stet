@@ -53,6 +53,17 @@ fn time(title: Str, code: [u8], argument: Int) {
   rate = F64(machine.cycles().instructions) / elapsed.float_seconds() / 1e6
   Console.print(
     "{title.pad_end(22)}{rate.to_fixed(0).pad_start(5)} million instructions a second, "
-      + "{elapsed.ms()} ms, {status} with {machine.results()}"
+      + "{elapsed.ms()} ms, {status} with {summary(machine.results())}"
   )
+}
+
+// The matrix product has thousands of results, which would bury the timings.
+fn summary(results: [Int]) -> Text {
+  if results is [_, .., last] { "{results.size} results, ending in {last}" } else { "{results}" }
+}
+
+test summary {
+  []        => "[]"
+  [7]       => "[7]"
+  [7, 8, 9] => "3 results, ending in 9"
 }
