@@ -133,7 +133,7 @@ fn fits(field: Field, number: Int) -> Bool {
   match field {
     :level => 0 <= number < register_count
     :count => u8.of(number) is not none
-    :words => u16.of(number) is not none
+    :offset | :locals => u16.of(number) is not none
     :target => u32.of(number) is not none
     :number => true
   }

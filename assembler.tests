@@ -21,9 +21,9 @@ test "names stand for addresses and numbers, before or after they're defined" {
   ]
 }
 
-test "the decoder reads back what was assembled" (operand: Int, count: u8, words: u16) {
-  program = decode(assemble("begin 0 {count} {words}\npush {operand}"))
-  expect program.instructions[0] == Instruction { opcode: :begin, count, words }
+test "the decoder reads back what was assembled" (operand: Int, count: u8, locals: u16) {
+  program = decode(assemble("begin 0 {count} {locals}\npush {operand}"))
+  expect program.instructions[0] == Instruction { opcode: :begin, count, locals }
   expect program.instructions[1] == Instruction { opcode: :push, operand }
 }
 

@@ -3,11 +3,13 @@
 import ./frames { Level, register_count }
 
 // The kinds of field that can follow an opcode's byte. Each is little-endian, and only a number
-// has a sign. A target is the address of an instruction.
+// has a sign. An offset is a variable's place in its frame, and `locals` counts the variables that
+// aren't parameters. A target is the address of an instruction.
 pub table Field | size: Size {
   level         | 1
   count         | 1
-  words         | 2
+  offset        | 2
+  locals        | 2
   target        | 4
   number        | 8
 }
@@ -30,13 +32,13 @@ pub table Opcode | byte: u8 | fields: [Field] {
   jump_if_zero   | 0x21     | [:target]
   label          | 0x22     | [:level, :target]
   go_to          | 0x23     | []
-  load           | 0x30     | [:level, :words]
-  store          | 0x31     | [:level, :words]
-  reference      | 0x32     | [:level, :words]
+  load           | 0x30     | [:level, :offset]
+  store          | 0x31     | [:level, :offset]
+  reference      | 0x32     | [:level, :offset]
   index          | 0x33     | []
   read           | 0x34     | []
   write          | 0x35     | []
-  begin          | 0x40     | [:level, :count, :words]
+  begin          | 0x40     | [:level, :count, :locals]
   call           | 0x41     | [:target]
   leave          | 0x42     | []
   procedure      | 0x43     | [:target]
@@ -55,7 +57,8 @@ pub data Instruction {
   opcode: Opcode,
   level: Level = 0,
   count: u8 = 0,
-  words: u16 = 0,
+  offset: u16 = 0,
+  locals: u16 = 0,
   operand: Int = 0,
 }
 
@@ -146,7 +149,7 @@ fn decode_one(bytes: [u8]) -> (Instruction, Size) fails Defect {
     invariant if opcode is :begin {
       (done == 3 or at == 1 + done)
         and (done < 2 or bytes.get(2) == instruction.count)
-        and (done < 3 or bytes.le16(3) == instruction.words)
+        and (done < 3 or bytes.le16(3) == instruction.locals)
     }
 
     match field {
@@ -155,7 +158,8 @@ fn decode_one(bytes: [u8]) -> (Instruction, Size) fails Defect {
         instruction.level = Level.of(level) else fail :level_too_deep
       }
       :count => instruction.count = bytes.get(at) else fail :truncated
-      :words => instruction.words = bytes.le16(at) else fail :truncated
+      :offset => instruction.offset = bytes.le16(at) else fail :truncated
+      :locals => instruction.locals = bytes.le16(at) else fail :truncated
       :target => instruction.operand = bytes.le32(at) else fail :truncated
       :number => instruction.operand = bytes.le_i64(at) else fail :truncated
     }
@@ -209,5 +213,5 @@ pub spec fn is_procedure(position: Int, all: [Instruction]) -> Bool {
 
 // A `begin` has the numbers of parameters and other variables that its bytes give.
 spec fn is_header_of(begin: Instruction, bytes: [u8]) -> Bool {
-  bytes.get(2) == begin.count and bytes.le16(3) == begin.words
+  bytes.get(2) == begin.count and bytes.le16(3) == begin.locals
 }

@@ -11,11 +11,11 @@ test "fields are little-endian, and targets become positions" {
 
   expect program.addresses == [0, 5, 14, 19, 24, 28]
   expect program.instructions == [
-    Instruction { opcode: :begin, count: 2, words: 0x1234 },
+    Instruction { opcode: :begin, count: 2, locals: 0x1234 },
     Instruction { opcode: :push, operand: -2 },
     Instruction { opcode: :call, operand: 3 },
     Instruction { opcode: :begin, level: 31 },
-    Instruction { opcode: :load, level: 7, words: 0x0201 },
+    Instruction { opcode: :load, level: 7, offset: 0x0201 },
     Instruction { opcode: :begin },
   ]
 }

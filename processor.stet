@@ -209,10 +209,10 @@ pub fn Processor.new(
   limits: Limits,
 ) -> Processor {
   proved require is_runnable(instructions)
-  proved require limits.frames > 0 and arguments.size + instructions[0].words <= limits.words
+  proved require limits.frames > 0 and arguments.size + instructions[0].locals <= limits.words
 
   var words = arguments.map(number => Word.integer(number))
-  words.grow_by(instructions[0].words, :unset)
+  words.grow_by(instructions[0].locals, :unset)
   call = Call { start: 0, end: u32(words.size), procedure: 0, called_from: 0 }
   Processor { instructions, limits, stack: FrameStack.new(call), words, arrays: ArrayStack.new() }
 }
@@ -364,7 +364,7 @@ inline fn Processor.execute(edit self, instruction: Instruction) -> Int fails Ha
   // came before it. It never runs a procedure inside the frame that it ends.
   claim if opcode is :tail_call {
     header = was.instructions[target]
-    variables = header.count + header.words
+    variables = header.count + header.locals
     if was.stack.frames.size == 1 {
       fails Trap.no_caller
     } else if header.level - 1 > was.stack.level {
@@ -736,7 +736,7 @@ inline fn Processor.execute(edit self, instruction: Instruction) -> Int fails Ha
     :store => return @store(@locate(instruction))
     :reference => {
       place = @locate(instruction)
-      @refer(place, @link(instruction.level, instruction.words))
+      @refer(place, @link(instruction.level, instruction.offset))
     }
     :index => @index()
     :read => return @read(@pop())
@@ -822,13 +822,13 @@ inline fn Processor.locate(self, instruction: Instruction) -> Int fails Trap {
   spec call = @stack.seen_at(instruction.level).call
 
   claim succeeds
-    == (instruction.level <= @stack.level and call.start + instruction.words < call.end)
-  claim if succeeds { result == call.start + instruction.words }
+    == (instruction.level <= @stack.level and call.start + instruction.offset < call.end)
+  claim if succeeds { result == call.start + instruction.offset }
 
   proof @stack.registers_agree(instruction.level)
   if instruction.level > @stack.level { fail :no_such_level }
   register = @stack.registers[instruction.level]
-  place = Int(register.start) + instruction.words
+  place = Int(register.start) + instruction.offset
   if place >= register.end { fail :no_such_variable }
   place
 }
@@ -1011,10 +1011,10 @@ inline fn Processor.enter(edit self, procedure: Int, enclosing: u32, purpose: Pu
   if @stack.frames.size >= @limits.frames { fail :out_of_frames }
 
   start = @words.size - header.count
-  end = @words.size + header.words
-  if @free_words() < header.words { fail :out_of_words }
+  end = @words.size + header.locals
+  if @free_words() < header.locals { fail :out_of_words }
 
-  if header.words > 0 { @words.grow_by(header.words, :unset) }
+  if header.locals > 0 { @words.grow_by(header.locals, :unset) }
   @counted.variable_writes += end - start
   @stack.enter(enclosing, Call {
     start: u32(start),
@@ -1045,7 +1045,7 @@ inline fn Processor.tail_call(edit self, procedure: Int) -> Int fails Trap {
 
   call = @stack.frames[running].call
   parameters_end = Int(call.start) + header.count
-  end = parameters_end + header.words
+  end = parameters_end + header.locals
   if end + @arrays.words_in_oldest(call.first_array) > @limits.words { fail :out_of_words }
 
   // A procedure that's nested in the running frame can't run once that has ended.
@@ -1054,7 +1054,7 @@ inline fn Processor.tail_call(edit self, procedure: Int) -> Int fails Trap {
   proof @stack.registers_agree(header.level - 1)
   @words.copy_items(@words.size - header.count, call.start, header.count)
   @words.truncate(parameters_end)
-  if header.words > 0 { @words.grow_by(header.words, :unset) }
+  if header.locals > 0 { @words.grow_by(header.locals, :unset) }
   @arrays.truncate(call.first_array)
   @counted.mark_reads += 1
   @counted.variable_writes += end - call.start

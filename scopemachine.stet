@@ -127,7 +127,7 @@ pub fn Machine.new(code: [u8], arguments: [Int] = [], limits: Limits = Limits {}
   instructions.Program { instructions: program, addresses } = instructions.decode(code)
   header = program[0]
   if arguments.size != header.count { fail CannotStart.wrong_argument_count }
-  if limits.frames == 0 or arguments.size + header.words > limits.words {
+  if limits.frames == 0 or arguments.size + header.locals > limits.words {
     fail CannotStart.out_of_memory
   }
 

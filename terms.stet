@@ -27,7 +27,7 @@ spec fn Processor.holds(self, word: Word) -> Bool { @words.has(word) or @arrays.
 spec fn Processor.can_enter(self, procedure: Int, height: Int) -> Bool {
   @instructions.get(procedure) is some(header)
     and height - @stack.running().call.end >= header.count
-    and height + header.words <= @max_height()
+    and height + header.locals <= @max_height()
     and @stack.frames.size < @limits.frames
 }
 
@@ -52,7 +52,7 @@ spec fn Processor.has_variables_from(self, words: [Word]) -> Bool {
   call = @stack.running().call
   header = @instructions[call.procedure]
   call.start == words.size - header.count
-    and call.end == words.size + header.words
+    and call.end == words.size + header.locals
     and @words.size == call.end
     and words.is_prefix_of(@words)
     and every place in words.size..@words.size { @words[place] is :unset }
@@ -61,7 +61,7 @@ spec fn Processor.has_variables_from(self, words: [Word]) -> Bool {
 // Where a machine without registers would find the variable that an instruction names.
 spec fn Processor.named_place(self, instruction: Instruction) -> Int? {
   call = @stack.seen_at(instruction.level).call
-  place = call.start + instruction.words
+  place = call.start + instruction.offset
   if instruction.level <= @stack.running().level and place < call.end { place } else { none }
 }
 
