@@ -24,7 +24,7 @@ pub data Call {
 
 // A frame's mark. Its caller is the frame below it, and `enclosing` is the position of the frame
 // whose variables it sees at the next level out. No two frames ever have the same serial.
-pub data Frame { serial: Int, enclosing: u32, level: Level, call: Call }
+pub data Mark { serial: Int, enclosing: u32, level: Level, call: Call }
 
 // A register has a copy of its frame's bounds, so that reaching a variable needs no mark.
 pub data Register { frame: u32, start: u32, end: u32 }
@@ -33,7 +33,8 @@ pub data Register { frame: u32, start: u32, end: u32 }
 pub data FrameId { position: u32, serial: Int }
 
 pub type FrameStack {
-  pub readonly frames: List<Frame>,
+  // The mark of each frame, oldest first. The processor has their variables, operands and arrays.
+  pub readonly frames: List<Mark>,
   // The registers above `level` count as empty, and hold leftovers.
   pub readonly registers: [Register; register_count],
   pub readonly level: Level = 0,
@@ -54,10 +55,10 @@ pub type FrameStack {
 
 // Starts with the main program's frame, which never ends.
 pub fn FrameStack.new(call: Call) -> FrameStack {
-  claim result.frames == [Frame { serial: 0, enclosing: 0, level: 0, call }]
+  claim result.frames == [Mark { serial: 0, enclosing: 0, level: 0, call }]
 
   FrameStack {
-    frames: [Frame { serial: 0, enclosing: 0, level: 0, call }],
+    frames: [Mark { serial: 0, enclosing: 0, level: 0, call }],
     registers: [Register { frame: 0, start: call.start, end: call.end }; register_count],
   }
 }
@@ -92,7 +93,7 @@ pub inline fn FrameStack.enter(edit self, enclosing: u32, call: Call) {
 
   // The new frame has the given surroundings, and a serial that no frame has had before.
   claim @calls == old @calls + 1 and @level == (old @frames)[enclosing].level + 1
-  claim @frames == old @frames + [Frame { serial: @calls, enclosing, level: @level, call }]
+  claim @frames == old @frames + [Mark { serial: @calls, enclosing, level: @level, call }]
   claim loaded_only_what_differs(old self, self)
 
   level: Level = @frames[enclosing].level + 1
@@ -100,7 +101,7 @@ pub inline fn FrameStack.enter(edit self, enclosing: u32, call: Call) {
   @registers[level] = Register { frame: u32(@frames.size), start: call.start, end: call.end }
   @level = level
   @calls += 1
-  @frames.push(Frame { serial: @calls, enclosing, level, call })
+  @frames.push(Mark { serial: @calls, enclosing, level, call })
 }
 
 // Ends the running frame, and starts one at `level` in its place. The frame that encloses the new
@@ -113,7 +114,7 @@ pub inline fn FrameStack.replace_running(edit self, level: Level, call: Call) {
   claim @calls == old @calls + 1 and @level == level
   claim @frames
     == (old @frames)[..old @frames.size - 1]
-      + [Frame { serial: @calls, enclosing: (old @registers)[level - 1].frame, level, call }]
+      + [Mark { serial: @calls, enclosing: (old @registers)[level - 1].frame, level, call }]
   claim @register_loads == old @register_loads + 1 and loaded_only_what_differs(old self, self)
 
   position = @frames.size - 1
@@ -122,7 +123,7 @@ pub inline fn FrameStack.replace_running(edit self, level: Level, call: Call) {
   @registers[level] = Register { frame: u32(position), start: call.start, end: call.end }
   @level = level
   @calls += 1
-  @frames[position] = Frame { serial: @calls, enclosing, level, call }
+  @frames[position] = Mark { serial: @calls, enclosing, level, call }
 }
 
 // Ends every frame above the one at `position`. A return ends one, and an outward jump any number.
@@ -145,7 +146,7 @@ pub inline fn FrameStack.unwind_to(edit self, position: u32) {
 fn reload(
   edit registers: [Register; register_count],
   in_use: Level,
-  frames: [Frame],
+  frames: [Mark],
   target: u32,
 ) -> Int {
   proved require is_nested(frames) and target < frames.size
@@ -199,7 +200,7 @@ fn reload(
 }
 
 // Each frame but the first is enclosed by an older one, which is one level further out.
-pub spec fn is_nested(frames: [Frame]) -> Bool {
+pub spec fn is_nested(frames: [Mark]) -> Bool {
   frames.size > 0 and frames[0].level == 0 and every i in 1..frames.size {
     frames[i].enclosing < i and frames[frames[i].enclosing].level + 1 == frames[i].level
   }
@@ -207,7 +208,7 @@ pub spec fn is_nested(frames: [Frame]) -> Bool {
 
 // The register at `level` has the frame at `top`, and each one below has the frame that encloses
 // the one above it.
-pub spec fn holds_chain(registers: [Register], level: Int, frames: [Frame], top: Int) -> Bool {
+pub spec fn holds_chain(registers: [Register], level: Int, frames: [Mark], top: Int) -> Bool {
   0 <= level < registers.size
     and registers[level].frame == top
     and (every at in 0..=level { describes(registers[at], at, frames) })
@@ -216,7 +217,7 @@ pub spec fn holds_chain(registers: [Register], level: Int, frames: [Frame], top:
     }
 }
 
-pub spec fn describes(register: Register, level: Int, frames: [Frame]) -> Bool {
+pub spec fn describes(register: Register, level: Int, frames: [Mark]) -> Bool {
   frames.get(register.frame) is some(frame)
     and frame.level == level
     and frame.call.start == register.start
@@ -229,14 +230,14 @@ pub spec fn FrameStack.has(self, id: FrameId) -> Bool {
   id.position < @frames.size and @frames[id.position].serial == id.serial
 }
 
-pub spec fn FrameStack.running(self) -> Frame { @frames[@frames.size - 1] }
+pub spec fn FrameStack.running(self) -> Mark { @frames[@frames.size - 1] }
 
 // The frame that a machine without registers would find at `level`, by following the links.
-pub spec fn FrameStack.seen_at(self, level: Int) -> Frame {
+pub spec fn FrameStack.seen_at(self, level: Int) -> Mark {
   @frames[enclosing_at(@frames, @frames.size - 1, level)]
 }
 
-spec fn enclosing_at(frames: [Frame], from: Int, level: Int) -> Int {
+spec fn enclosing_at(frames: [Mark], from: Int, level: Int) -> Int {
   claim if 0 <= from < frames.size { 0 <= result < frames.size }
   decreases max(from, 0)
 
@@ -266,7 +267,7 @@ pub proof fn FrameStack.registers_agree(self, level: Level) {
   }
 }
 
-proof fn chain_is_walk(registers: [Register], level: Int, frames: [Frame], top: Int, wanted: Int) {
+proof fn chain_is_walk(registers: [Register], level: Int, frames: [Mark], top: Int, wanted: Int) {
   require is_nested(frames), holds_chain(registers, level, frames, top), 0 <= wanted <= level
   claim registers[wanted].frame == enclosing_at(frames, top, wanted)
 

@@ -10,7 +10,7 @@ import ./array_stack {
   ArrayStack, Bounds, Descriptor, element_count, element_place, is_within, row_major, total_words,
   words_for,
 }
-import ./frames { Call, Frame, FrameId, FrameStack, Level, Purpose, loaded_only_what_differs }
+import ./frames { Call, Mark, FrameId, FrameStack, Level, Purpose, loaded_only_what_differs }
 import ./instructions { Instruction, Opcode, is_procedure, is_runnable }
 
 part array_instructions, terms
@@ -479,7 +479,7 @@ inline fn Processor.execute(edit self, instruction: Instruction) -> Int fails Ha
         @stack.frames == was.callers()
           and result == call.called_from + 1
           and if call.purpose is :read {
-            @words == was.words[..call.start] + [was.value_of(answer)]
+            @words == was.words[..call.start] + [was.dereferenced(answer)]
           } else {
             @has_assigned(answer, was, call.start)
           }
@@ -540,7 +540,7 @@ inline fn Processor.execute(edit self, instruction: Instruction) -> Int fails Ha
   claim if opcode is :load | :read and succeeds {
     was.accessed(instruction) is some(word)
       and if word is not :routine(_) {
-        @words == was.words[..was.height_after_access(opcode)] + [was.value_of(word)]
+        @words == was.words[..was.height_after_access(opcode)] + [was.dereferenced(word)]
       }
   }
 
@@ -549,7 +549,7 @@ inline fn Processor.execute(edit self, instruction: Instruction) -> Int fails Ha
     height = was.height_after_access(opcode)
     succeeds
       == if opcode is :load | :read {
-        was.value_of(word) is not :unset and height < was.max_height()
+        was.dereferenced(word) is not :unset and height < was.max_height()
       } else {
         (if word is :reference(link) | :element(link, _) {
           was.stack.has(link.frame)

@@ -200,13 +200,13 @@ pub fn Machine.scope_outline(self) -> List<Outline> {
 fn Machine.outline_at(self, position: Int) -> Outline {
   proved require 0 <= position < @processor.stack.frames.size
 
-  frames = @processor.stack.frames
-  frame = frames[position]
+  marks = @processor.stack.frames
+  mark = marks[position]
   Outline {
-    serial: frame.serial,
-    level: frame.level,
-    enclosing: if position == 0 { none } else { frames[frame.enclosing].serial },
-    procedure: @addresses[frame.call.procedure],
+    serial: mark.serial,
+    level: mark.level,
+    enclosing: if position == 0 { none } else { marks[mark.enclosing].serial },
+    procedure: @addresses[mark.call.procedure],
   }
 }
 
@@ -215,15 +215,15 @@ fn Machine.frame_at(self, position: Int) -> Frame {
   claim @is_copy(result, position)
 
   Outline { serial, level, enclosing, procedure } = @outline_at(position)
-  frame = @processor.stack.frames[position]
-  array_count = @processor.arrays_end(position) - frame.call.first_array
+  mark = @processor.stack.frames[position]
+  array_count = @processor.arrays_end(position) - mark.call.first_array
   Frame {
     serial,
     level,
     enclosing,
     procedure,
-    variables: @processor.words[frame.call.start..frame.call.end].map(word => @value_of(word)),
-    arrays: List.filled_by(array_count, place => @array_at(frame.call.first_array + place)),
+    variables: @processor.words[mark.call.start..mark.call.end].map(word => @value_of(word)),
+    arrays: List.filled_by(array_count, place => @array_at(mark.call.first_array + place)),
   }
 }
 
@@ -263,17 +263,15 @@ fn Machine.destination_of(self, link: Link) -> Destination {
 // A report has the place of the frame at `position` in its chain, its procedure, its integers and
 // its arrays.
 spec fn Machine.is_copy(self, report: Frame, position: Int) -> Bool {
-  frames = @processor.stack.frames
-  frames.get(position) is some(frame)
-    and report.serial == frame.serial
-    and report.level == frame.level
-    and report.enclosing == (if frame.level == 0 { none } else { frames[frame.enclosing].serial })
-    and report.procedure == @addresses[frame.call.procedure]
-    and shows(report.variables, @processor.words[frame.call.start..frame.call.end])
+  marks = @processor.stack.frames
+  marks.get(position) is some(mark)
+    and report.serial == mark.serial
+    and report.level == mark.level
+    and report.enclosing == (if mark.level == 0 { none } else { marks[mark.enclosing].serial })
+    and report.procedure == @addresses[mark.call.procedure]
+    and shows(report.variables, @processor.words[mark.call.start..mark.call.end])
     and report.arrays.size == @processor.array_count(position)
-    and every place, array in report.arrays {
-      @is_array_copy(array, frame.call.first_array + place)
-    }
+    and every place, array in report.arrays { @is_array_copy(array, mark.call.first_array + place) }
 }
 
 spec fn are_outlines(outlines: [Outline], chain: [Frame]) -> Bool {

@@ -6,7 +6,7 @@ spec fn Processor.top(self) -> Word? {
   if @words.size > @stack.running().call.end { @words[@words.size - 1] } else { none }
 }
 
-spec fn Processor.callers(self) -> [Frame] { @stack.frames[..@stack.frames.size - 1] }
+spec fn Processor.callers(self) -> [Mark] { @stack.frames[..@stack.frames.size - 1] }
 
 // How many words the callers' variables, operands and arrays take.
 spec fn Processor.callers_words(self) -> Int {
@@ -130,7 +130,7 @@ spec fn Processor.has_assigned(self, reference: Word, was: Processor, height: In
 }
 
 // What a word stands for, if it isn't a routine.
-spec fn Processor.value_of(self, word: Word) -> Word {
+spec fn Processor.dereferenced(self, word: Word) -> Word {
   if word is :element(link, place) {
     array = @linked_array(link) else return :unset
     return @arrays.contents(array).get(place) else :unset
