@@ -34,6 +34,14 @@ pub type Word =
 // reference leads to one, so the processor never has a chain of them to follow.
 fn Word.is_indirect(self) -> Bool { self is :reference(_) | :routine(_) | :element(_, _) }
 
+// Claims say this in place of `is_indirect`, so that they don't share a mistake with the code.
+spec fn Word.is_reference_or_routine(self) -> Bool {
+  match self {
+    :reference(_) | :element(_, _) | :routine(_) => true
+    :unset | :integer(_) | :procedure(_) | :label(_) | :array(_) => false
+  }
+}
+
 pub table Trap         | message: Str {
   overflow             | "the result doesn't fit in 64 bits"
   division_by_zero     | "division by zero"
@@ -138,7 +146,8 @@ pub type Processor {
     word.is_valid(@instructions, @stack, @words, @arrays.descriptors)
   }
   claim every word in @arrays.elements {
-    not word.is_indirect() and word.is_valid(@instructions, @stack, [], @arrays.descriptors)
+    not word.is_reference_or_routine()
+      and word.is_valid(@instructions, @stack, [], @arrays.descriptors)
   }
 
 // A link's target is in the code or, for as long as its frame lasts, is a variable of that frame
@@ -159,7 +168,7 @@ spec fn Word.is_valid(
         call = stack.frames[link.frame.position].call
         place = call.start + link.target
         place < call.end
-          and words.get(place) is not some(:reference(_) | :routine(_) | :element(_, _))
+          and if words.get(place) is some(held) { not held.is_reference_or_routine() }
       }
     :procedure(link) | :routine(link) => is_procedure(link.target, instructions)
       and (self is :procedure(_) or instructions[link.target].count == 0)
@@ -511,7 +520,8 @@ inline fn Processor.execute(edit self, instruction: Instruction) -> Int fails Ha
   claim every frame in @stack.frames {
     every place in frame.call.start..frame.call.end {
       if frame.serial <= was.stack.calls
-          and was.words.get(place) is some(:routine(_) | :reference(_) | :element(_, _)) {
+          and was.words.get(place) is some(held)
+          and held.is_reference_or_routine() {
         @words[place] == was.words[place]
       }
     }
@@ -557,7 +567,7 @@ inline fn Processor.execute(edit self, instruction: Instruction) -> Int fails Ha
           opcode is :store
         })
           and height > was.stack.running().call.end
-          and was.words[height - 1] is not :reference(_) | :routine(_) | :element(_, _)
+          and not was.words[height - 1].is_reference_or_routine()
       }
   }
 
@@ -582,7 +592,7 @@ inline fn Processor.execute(edit self, instruction: Instruction) -> Int fails Ha
   // A plain variable takes one memory cycle at any depth, and a store changes no other.
   claim if opcode is :load | :store and succeeds {
     was.named_place(instruction) is some(place)
-      and if not was.words[place].is_indirect() {
+      and if not was.words[place].is_reference_or_routine() {
         @work() == was.work() + 1
           and if opcode is :store {
             was.top() is some(value)

@@ -104,8 +104,8 @@ spec fn Processor.indexed_place(self) -> Int? {
 spec fn Processor.has_referred_to(self, place: Int, words: [Word]) -> Bool {
   @top() is some(pushed)
     and @words == words + [pushed]
-    and if words.get(place) is some(:reference(_) | :routine(_) | :element(_, _)) {
-      pushed == words[place]
+    and if words.get(place) is some(held) and held.is_reference_or_routine() {
+      pushed == held
     } else {
       pushed is :reference(link) and @referred_place(link) == place
     }
