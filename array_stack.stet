@@ -3,7 +3,7 @@
 // They're kept apart from the variables and operands, so that one can be made at any point, and no
 // offset in a frame leads to it. Only the running frame makes arrays, so the newest end first.
 
-import ./processor { Word }
+import ./word { Word }
 
 // The least and the greatest subscript of one dimension.
 pub data Bounds { lower: Int, upper: Int }

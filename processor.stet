@@ -10,67 +10,18 @@ import ./array_stack {
   ArrayStack, Bounds, Descriptor, element_count, element_place, is_within, row_major, total_words,
   words_for,
 }
-import ./frames { Call, Mark, FrameId, FrameStack, Level, Purpose, loaded_only_what_differs }
+import ./cycles { Cycles }
+import ./frames { Call, FrameStack, Level, Mark, Purpose, loaded_only_what_differs }
 import ./instructions { Instruction, Opcode, is_procedure, is_runnable }
+import ./traps { Status, Trap }
+import ./word { Link, Word }
 
 part array_instructions, terms
 
-// Ties an instruction's position, a variable's offset, or an array's place among its frame's
-// arrays, to the frame that it belongs with. A word can outlive that frame, so a link is only used
-// by way of `follow`.
-pub data Link { frame: FrameId, target: u32 }
-
-pub type Word =
-  | unset
-  | integer(Int)
-  | procedure(Link)
-  | label(Link)
-  | reference(Link)
-  | routine(Link)
-  | array(Link)
-  | element(Link, u32)  // A reference to the element at this place in the link's array.
-
-// An indirect word stands for something else. It can be an argument but can't be stored, and no
-// reference leads to one, so the processor never has a chain of them to follow.
-fn Word.is_indirect(self) -> Bool { self is :reference(_) | :routine(_) | :element(_, _) }
-
-// Claims say this in place of `is_indirect`, so that they don't share a mistake with the code.
-spec fn Word.is_reference_or_routine(self) -> Bool {
-  match self {
-    :reference(_) | :element(_, _) | :routine(_) => true
-    :unset | :integer(_) | :procedure(_) | :label(_) | :array(_) => false
-  }
-}
-
-pub table Trap         | message: Str {
-  overflow             | "the result doesn't fit in 64 bits"
-  division_by_zero     | "division by zero"
-  wrong_kind           | "this kind of word can't be used here"
-  missing_operand      | "the frame has too few operands"
-  no_such_level        | "that level isn't visible from here"
-  no_such_variable     | "the frame has no variable at that offset"
-  unset_variable       | "nothing has been stored in the variable"
-  not_a_variable       | "only a variable can be assigned to"
-  frame_ended          | "the frame that this needs has ended, or a tail call would end it"
-  wrong_argument_count | "the procedure has a different number of parameters"
-  no_caller            | "the main program has no caller to return to"
-  ran_past_end         | "the procedure ran past its last instruction"
-  out_of_words         | "the stack has reached Limits.words"
-  out_of_frames        | "the stack has reached Limits.frames"
-  out_of_cycles        | "the machine can't count any more cycles"
-  wrong_dimensions     | "the array has a different number of dimensions"
-  out_of_bounds        | "a subscript is outside its dimension's bounds"
-}
-
 data Halt {}
-
-pub type Status = ready | halted | trapped(Trap)
 
 // The size of the machine's memory. The host's memory is only taken as the stack grows.
 pub data Limits { words: u32 = 1 << 24, frames: u32 = 1 << 22 }
-
-// Any four of these add up to an Int.
-pub type Count = Int where 0 <= it < 1 << 61
 
 // No instruction starts once the instructions and the memory cycles add up to this, so that no
 // count can overflow. That takes years.
@@ -78,21 +29,6 @@ pub const work_limit = 1 << 60
 
 // More than any instruction does. The most is an `array` or a `copy` that fills the largest memory.
 pub const max_instruction_work = 1 << 33
-
-// The work that a program has done. A memory cycle reads or writes one variable, or one frame's
-// mark. Instructions and operands are taken to be inside the processor, and cost no cycles.
-pub data Cycles {
-  instructions: Count = 0,
-  register_loads: Count = 0,
-  variable_reads: Count = 0,
-  variable_writes: Count = 0,
-  mark_reads: Count = 0,
-  mark_writes: Count = 0,
-}
-
-pub fn Cycles.memory(self) -> Int {
-  @variable_reads + @variable_writes + @mark_reads + @mark_writes
-}
 
 // A Count without its upper limit, which would slow the run loop to test.
 type Counter = Int where it >= 0
@@ -143,24 +79,24 @@ pub type Processor {
   }
 
   claim every word in @words {
-    word.is_valid(@instructions, @stack, @words, @arrays.descriptors)
+    is_valid(word, @instructions, @stack, @words, @arrays.descriptors)
   }
   claim every word in @arrays.elements {
     not word.is_reference_or_routine()
-      and word.is_valid(@instructions, @stack, [], @arrays.descriptors)
+      and is_valid(word, @instructions, @stack, [], @arrays.descriptors)
   }
 
 // A link's target is in the code or, for as long as its frame lasts, is a variable of that frame
 // that isn't indirect, or one of its arrays. A procedure's frame is one level out from it, and a
 // routine has no parameters.
-spec fn Word.is_valid(
-  self,
+spec fn is_valid(
+  word: Word,
   instructions: [Instruction],
   stack: FrameStack,
   words: [Word],
   arrays: [Descriptor],
 ) -> Bool {
-  match self {
+  match word {
     :unset | :integer(_) => true
     :label(link) => link.target < instructions.size
     :reference(link) => link.frame.serial <= stack.calls
@@ -171,7 +107,7 @@ spec fn Word.is_valid(
           and if words.get(place) is some(held) { not held.is_reference_or_routine() }
       }
     :procedure(link) | :routine(link) => is_procedure(link.target, instructions)
-      and (self is :procedure(_) or instructions[link.target].count == 0)
+      and (word is :procedure(_) or instructions[link.target].count == 0)
       and link.frame.serial <= stack.calls
       and if stack.has(link.frame) {
         stack.frames[link.frame.position].level + 1 == instructions[link.target].level
@@ -183,7 +119,7 @@ spec fn Word.is_valid(
           and (if stack.frames.get(link.frame.position + 1) is some(next) {
             array < next.call.first_array
           })
-          and if self is :element(_, place) { place < arrays[array].size }
+          and if word is :element(_, place) { place < arrays[array].size }
       }
   }
 }
@@ -205,7 +141,7 @@ spec fn Processor.counts_fit_after(self, cycles: Int) -> Bool {
 }
 
 pub spec fn Processor.accepts(self, word: Word) -> Bool {
-  word.is_valid(@instructions, @stack, @words, @arrays.descriptors)
+  is_valid(word, @instructions, @stack, @words, @arrays.descriptors)
 }
 
 spec fn Processor.has_next(self) -> Bool { @position + 1 < @instructions.size }

@@ -8,17 +8,20 @@ must not panic
 must terminate
 
 import ./array_stack
+import ./cycles
 import ./instructions
-import ./processor { Link, Processor, Word }
+import ./processor { Processor }
+import ./traps
+import ./word { Link, Word }
 
 pub type Bounds = array_stack.Bounds
-pub type Count = processor.Count
-pub type Cycles = processor.Cycles
+pub type Count = cycles.Count
+pub type Cycles = cycles.Cycles
 pub type Defect = instructions.Defect
 pub type InvalidCode = instructions.InvalidCode
 pub type Limits = processor.Limits
-pub type Status = processor.Status
-pub type Trap = processor.Trap
+pub type Status = traps.Status
+pub type Trap = traps.Trap
 
 // Says why the main program can't be given its frame.
 pub type CannotStart = wrong_argument_count | out_of_memory
