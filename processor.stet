@@ -16,7 +16,8 @@ import ./instructions { Instruction, Opcode, is_procedure, is_runnable }
 import ./traps { Status, Trap }
 import ./word { Link, Word }
 
-part array_instructions, terms
+part processor/operands, processor/variables, processor/links, processor/calls, processor/arrays
+part processor/terms
 
 data Halt {}
 
@@ -701,359 +702,4 @@ inline fn Processor.execute(edit self, instruction: Instruction) -> Int fails Ha
   }
 
   @position + 1
-}
-
-// Operands
-
-inline fn Processor.push(edit self, word: Word) fails Trap {
-  proved require @accepts(word)
-
-  if @free_words() < 1 { fail :out_of_words }
-  @words.push(word)
-}
-
-inline fn Processor.free_words(self) -> Int {
-  Int(@limits.words) - @arrays.word_count - @words.size
-}
-
-inline fn Processor.operand_count(self) -> Int { @words.size - @stack.registers[@stack.level].end }
-
-inline fn Processor.pop(edit self) -> Word fails Trap {
-  if @operand_count() < 1 { fail :missing_operand }
-  @words.pop() else panic("an operand is on the stack")
-}
-
-inline fn Processor.pop_integer(edit self) -> Int fails Trap {
-  :integer(number) = @pop() else fail :wrong_kind
-  number
-}
-
-inline fn Processor.ends_in_integer(self) -> Bool { @words.last() is some(:integer(_)) }
-
-inline fn Processor.duplicate(edit self) fails Trap {
-  if @ends_in_integer() {
-    number = @pop_integer()
-    @push(:integer(number))
-    @push(:integer(number))
-  } else {
-    word = @pop()
-    @push(word)
-    @push(word)
-  }
-}
-
-inline fn Processor.combine(edit self, operation: fn(Int, Int) -> Int fails Trap) fails Trap {
-  right = @pop_integer()
-  left = @pop_integer()
-  @words.push(:integer(operation(left, right)))
-}
-
-fn quotient(dividend: Int, divisor: Int) -> Int fails Trap {
-  if divisor == 0 { fail :division_by_zero }
-  dividend.checked_div(divisor) else fail :overflow
-}
-
-fn remainder(dividend: Int, divisor: Int) -> Int fails Trap {
-  if divisor == 0 { fail :division_by_zero }
-
-  // The smallest integer has a remainder by -1, though its quotient overflows.
-  if divisor == -1 { 0 } else { dividend % divisor }
-}
-
-// Variables
-
-// Returns where the variable that an instruction names is on the stack. It reads one register,
-// and no frame.
-inline fn Processor.locate(self, instruction: Instruction) -> Int fails Trap {
-  spec call = @stack.seen_at(instruction.level).call
-
-  claim succeeds
-    == (instruction.level <= @stack.level and call.start + instruction.offset < call.end)
-  claim if succeeds { result == call.start + instruction.offset }
-
-  proof @stack.registers_agree(instruction.level)
-  if instruction.level > @stack.level { fail :no_such_level }
-  register = @stack.registers[instruction.level]
-  place = Int(register.start) + instruction.offset
-  if place >= register.end { fail :no_such_variable }
-  place
-}
-
-inline fn Processor.load(edit self, place: Int) -> Int fails Trap {
-  proved require 0 <= place < @words.size and @has_next() and @counts_fit_after(2)
-
-  word = @fetch(place)
-  :integer(number) = word else return @read(word)
-  @push(:integer(number))
-  @position + 1
-}
-
-inline fn Processor.store(edit self, place: Int) -> Int fails Trap {
-  proved require 0 <= place < @stack.running().call.end and @has_next() and @counts_fit_after(2)
-
-  if @words[place].is_indirect() { return @write(@fetch(place)) }
-  @assign(place)
-  @position + 1
-}
-
-// Pushes the value that a word stands for. If it's a routine, `leave` brings its answer back here.
-inline fn Processor.read(edit self, word: Word) -> Int fails Trap {
-  proved require @accepts(word) and @has_next() and @counts_fit_after(1)
-  claim if word is :routine(link) and succeeds { @has_entered(link, old @stack, result) }
-  claim if word is :routine(link) and not (old @stack).has(link.frame) { fails :frame_ended }
-
-  if word is :routine(link) { return @enter(link.target, @follow(link), :read) }
-  value = match word {
-    :reference(link) => @fetch(@place_of(link))
-    :element(link, place) => @fetch_element(link, place)
-    else => word
-  }
-
-  if value is :unset { fail :unset_variable }
-  if value is :integer(number) { @push(:integer(number)) } else { @push(value) }
-  @position + 1
-}
-
-// Pops a value into the variable that a word stands for. While a routine finds that variable, the
-// value waits among the operands.
-inline fn Processor.write(edit self, word: Word) -> Int fails Trap {
-  proved require @accepts(word) and @has_next() and @counts_fit_after(1)
-  claim if word is :routine(link) and succeeds { @has_entered(link, old @stack, result) }
-  claim if word is :routine(link) and not (old @stack).has(link.frame) { fails :frame_ended }
-
-  if word is :routine(link) { return @enter(link.target, @follow(link), :write) }
-  match word {
-    :reference(link) => @assign(@place_of(link))
-    :element(link, place) => @assign_element(link, place)
-    else => fail :not_a_variable
-  }
-
-  @position + 1
-}
-
-inline fn Processor.fetch(edit self, place: Int) -> Word {
-  proved require 0 <= place < @words.size and @counts_fit()
-
-  @counted.variable_reads += 1
-  @words[place]
-}
-
-inline fn Processor.assign(edit self, place: Int) fails Trap {
-  proved require 0 <= place < @stack.running().call.end and @counts_fit()
-
-  value = @pop()
-  if value is :integer(number) {
-    @words[place] = :integer(number)
-  } else if value.is_indirect() {
-    fail :wrong_kind
-  } else {
-    @words[place] = value
-  }
-
-  @counted.variable_writes += 1
-}
-
-// Pushes a word that stands for a variable. A parameter that's indirect is passed on as it is.
-inline fn Processor.refer(edit self, place: Int, variable: Link) fails Trap {
-  proved require @stack.has(variable.frame)
-  proved require @stack.frames.get(variable.frame.position) is some(frame)
-    and place == frame.call.start + variable.target
-    and place < frame.call.end
-  proved require @counts_fit()
-
-  word = @fetch(place)
-  @push(if word.is_indirect() { word } else { :reference(variable) })
-}
-
-inline fn Processor.index(edit self) fails Trap {
-  proved require @counts_fit_after(1)
-
-  distance = @pop_integer()
-  :reference(link) = @pop() else fail :wrong_kind
-  call = @stack.frames[@follow(link)].call
-  place = Int(call.start) + link.target
-  if not call.start - place <= distance < call.end - place { fail :no_such_variable }
-  @refer(place + distance, Link { ..link, target: u32(link.target + distance) })
-}
-
-// Links
-
-inline fn Processor.link(self, level: Level, target: Int) -> Link fails Trap {
-  if level > @stack.level { fail :no_such_level }
-  Link { frame: @stack.visible(level), target: u32(target) }
-}
-
-// Ties a procedure to the frame that would enclose it if it were called here.
-inline fn Processor.close_over(self, procedure: Int) -> Link fails Trap {
-  spec level = @instructions[procedure].level - 1
-
-  proved require is_procedure(procedure, @instructions)
-  claim succeeds == (level <= @stack.level)
-  claim if succeeds {
-    result.target == procedure
-      and @stack.has(result.frame)
-      and result.frame.serial == @stack.seen_at(level).serial
-  }
-
-  @link(@instructions[procedure].level - 1, procedure)
-}
-
-// Returns the position of a link's frame.
-inline fn Processor.follow(edit self, link: Link) -> u32 fails Trap {
-  proved require @counts_fit()
-
-  @counted.mark_reads += 1
-  if not @stack.is_live(link.frame) { fail :frame_ended }
-  link.frame.position
-}
-
-inline fn Processor.place_of(edit self, reference: Link) -> Int fails Trap {
-  proved require @counts_fit()
-
-  position = @follow(reference)
-  Int(@stack.frames[position].call.start) + reference.target
-}
-
-// Calls, returns and outward jumps
-
-inline fn Processor.call(edit self, procedure: Int) -> Int fails Trap {
-  proved require is_procedure(procedure, @instructions) and @has_next() and @counts_fit()
-  claim if succeeds {
-    @enclosing_serial() == (old @stack).seen_at(@instructions[procedure].level - 1).serial
-  }
-
-  level = @instructions[procedure].level - 1
-  if level > @stack.level { fail :no_such_level }
-  proof @stack.registers_agree(level)
-  @enter(procedure, @stack.registers[level].frame, :call)
-}
-
-inline fn Processor.apply(edit self, argument_count: u8) -> Int fails Trap {
-  proved require @has_next() and @counts_fit_after(1)
-  claim if succeeds {
-    (old @words).last() is some(:procedure(link)) and @has_entered(link, old @stack, result)
-  }
-
-  claim if (old self).operand_count() > 0 and (old @words).last() is some(:procedure(link)) {
-    (fails :frame_ended) == not (old @stack).has(link.frame)
-  }
-
-  :procedure(link) = @pop() else fail :wrong_kind
-  enclosing = @follow(link)
-  if @instructions[link.target].count != argument_count { fail :wrong_argument_count }
-  @enter(link.target, enclosing, :call)
-}
-
-// The arguments stay where the caller pushed them, and become the new frame's first variables.
-inline fn Processor.enter(edit self, procedure: Int, enclosing: u32, purpose: Purpose) -> Int
-    fails Trap {
-  proved require is_procedure(procedure, @instructions) and @has_next()
-  proved require @stack.frames.get(enclosing) is some(frame)
-    and frame.level + 1 == @instructions[procedure].level
-  proved require @counts_fit()
-
-  header = @instructions[procedure]
-  if @operand_count() < header.count { fail :missing_operand }
-  if @stack.frames.size >= @limits.frames { fail :out_of_frames }
-
-  start = @words.size - header.count
-  end = @words.size + header.locals
-  if @free_words() < header.locals { fail :out_of_words }
-
-  if header.locals > 0 { @words.grow_by(header.locals, :unset) }
-  @counted.variable_writes += end - start
-  @stack.enter(enclosing, Call {
-    start: u32(start),
-    end: u32(end),
-    procedure: u32(procedure),
-    called_from: u32(@position),
-    first_array: u32(@arrays.descriptors.size),
-    purpose,
-  })
-
-  procedure + 1
-}
-
-// The arguments move down to where the running frame's variables start. The new frame keeps the
-// rest of its mark, so it answers the same caller in the same way.
-inline fn Processor.tail_call(edit self, procedure: Int) -> Int fails Trap {
-  proved require is_procedure(procedure, @instructions) and @counts_fit()
-  claim if succeeds {
-    @enclosing_serial() == (old @stack).seen_at(@instructions[procedure].level - 1).serial
-  }
-
-  running = @stack.frames.size - 1
-  if running == 0 { fail :no_caller }
-
-  header = @instructions[procedure]
-  if header.level - 1 > @stack.level { fail :no_such_level }
-  if @operand_count() < header.count { fail :missing_operand }
-
-  call = @stack.frames[running].call
-  parameters_end = Int(call.start) + header.count
-  end = parameters_end + header.locals
-  if end + @arrays.words_in_oldest(call.first_array) > @limits.words { fail :out_of_words }
-
-  // A procedure that's nested in the running frame can't run once that has ended.
-  if header.level > @stack.level { fail :frame_ended }
-
-  proof @stack.registers_agree(header.level - 1)
-  @words.copy_items(@words.size - header.count, call.start, header.count)
-  @words.truncate(parameters_end)
-  if header.locals > 0 { @words.grow_by(header.locals, :unset) }
-  @arrays.truncate(call.first_array)
-  @counted.mark_reads += 1
-  @counted.variable_writes += end - call.start
-  @stack.replace_running(header.level, Call { ..call, end: u32(end), procedure: u32(procedure) })
-  procedure + 1
-}
-
-inline fn Processor.leave(edit self) -> Int fails Trap {
-  proved require @counts_fit_after(1 + frames.register_count)
-
-  running = @stack.frames.size - 1
-  if running == 0 { fail :no_caller }
-
-  answer: Word = if @ends_in_integer() { :integer(@pop_integer()) } else { @pop() }
-  call = @stack.frames[running].call
-  @counted.mark_reads += 1
-  @stack.unwind_to(u32(running - 1))
-  @words.truncate(call.start)
-  @arrays.truncate(call.first_array)
-
-  // A trap from here on belongs to the instruction that was waiting for the answer.
-  @position = call.called_from
-  match call.purpose {
-    :call => {
-      @words.push(answer)
-      @position + 1
-    }
-    :read => @read(answer)
-    :write => @write(answer)
-  }
-}
-
-// The label's frame loses its operands too, since the expression that they were for is abandoned.
-inline fn Processor.go_to(edit self) -> Int fails Trap {
-  proved require @counts_fit()
-  claim if succeeds {
-    (old @words).last() is some(:label(link))
-      and result == link.target
-      and @stack.running().serial == link.frame.serial
-  }
-
-  :label(link) = @pop() else fail :wrong_kind
-  position = @follow(link)
-  @arrays.truncate(@arrays_end(position))
-  @stack.unwind_to(position)
-  @words.truncate(@stack.registers[@stack.level].end)
-  link.target
-}
-
-// A new frame is about to run the link's procedure, and the next frame out is the link's own.
-spec fn Processor.has_entered(self, link: Link, before: FrameStack, next: Int) -> Bool {
-  @stack.frames.size == before.frames.size + 1
-    and next == link.target + 1
-    and @stack.frames.get(@stack.running().enclosing) is some(enclosing)
-    and enclosing.serial == link.frame.serial
 }
