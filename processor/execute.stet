@@ -1,4 +1,7 @@
-// Carries out one instruction. The claims here are the rules that README.md says are proved.
+// Carries out one instruction. Its claims are the machine's rules, under the headings that
+// README.md lists them by, and terms.stet defines their terms.
+//
+// They stand here, and not on the helpers, so that they also cover which helper each opcode gets.
 part of processor
 
 data Halt {}
@@ -11,9 +14,13 @@ inline fn Processor.execute(edit self, instruction: Instruction) -> Int fails Ha
   spec target = instruction.operand
 
   proved require instruction == @instructions[@position] and @work() < work_limit
+
+  // Every instruction stays in the code and does a limited amount of work, and only `halt` halts.
   claim if succeeds { 0 <= result < @instructions.size }
   claim @work() < was.work() + max_instruction_work
   claim (fails Halt) == (opcode is :halt)
+
+  // ---- Procedures and labels ----
 
   // A direct call runs inside the frame that's visible one level out from its procedure.
   claim if opcode is :call {
@@ -25,6 +32,134 @@ inline fn Processor.execute(edit self, instruction: Instruction) -> Int fails Ha
           and @has_variables_from(was.words)
       }
   }
+
+  // A new procedure, routine or label is tied to a frame that's visible where it's created.
+  claim if opcode is :procedure | :routine | :label {
+    level = if opcode is :label { instruction.level } else { was.instructions[target].level - 1 }
+    succeeds == (level <= was.stack.level and was.words.size < was.max_height())
+      and if succeeds {
+        (opcode, @top()) is (:procedure, some(:procedure(link)))
+            | (:routine, some(:routine(link)))
+            | (:label, some(:label(link)))
+          and @words[..@words.size - 1] == was.words
+          and link.target == target
+          and @stack.has(link.frame)
+          and link.frame.serial == was.stack.seen_at(level).serial
+      }
+  }
+
+  // However a procedure, a routine or a label is passed around, it's never tied to another frame.
+  claim opcode is :procedure | :routine | :label or every word in @words {
+    if word is :procedure(_) | :routine(_) | :label(_) { was.holds(word) }
+  }
+
+  // A passed procedure runs inside the frame that it's tied to, or traps if that has ended.
+  claim if opcode is :apply {
+    if was.top() is some(:procedure(link)) {
+      (fails Trap.frame_ended) == not was.stack.has(link.frame)
+        and succeeds
+          == (was.stack.has(link.frame)
+            and was.instructions[link.target].count == instruction.count
+            and was.can_enter(link.target, was.words.size - 1))
+        and if succeeds {
+          @has_called(link.target, was, :call, result)
+            and @enclosing_serial() == link.frame.serial
+            and @has_variables_from(was.words[..was.words.size - 1])
+        }
+    } else {
+      fails
+    }
+  }
+
+  // A return ends one frame, and resumes its caller just after the call, with the answer on top.
+  claim if opcode is :leave and was.stack.running().call.purpose is :call {
+    call = was.stack.running().call
+    if was.stack.frames.size > 1 and was.top() is some(answer) {
+      succeeds
+        and result == call.called_from + 1
+        and @stack.frames == was.callers()
+        and @words == was.words[..call.start] + [answer]
+    } else {
+      fails
+    }
+  }
+
+  // An outward jump resumes in its label's frame, or traps if that has ended.
+  claim if opcode is :go_to {
+    if was.top() is some(:label(link)) {
+      if was.stack.has(link.frame) {
+        succeeds
+          and result == link.target
+          and @stack.frames.is_prefix_of(was.stack.frames)
+          and @stack.running().serial == link.frame.serial
+          and @words == was.words[..@stack.running().call.end]
+      } else {
+        fails Trap.frame_ended
+      }
+    } else {
+      fails
+    }
+  }
+
+  // ---- Routines ----
+
+  // Every read or write of a routine calls it, inside the frame that it's tied to.
+  claim if was.accessed(instruction) is some(:routine(link)) {
+    height = was.height_after_access(opcode)
+    (fails Trap.frame_ended) == not was.stack.has(link.frame)
+      and succeeds == (was.stack.has(link.frame) and was.can_enter(link.target, height))
+      and if succeeds {
+        @has_called(link.target, was, if opcode is :load | :read { :read } else { :write }, result)
+          and @enclosing_serial() == link.frame.serial
+          and @has_variables_from(was.words[..height])
+      }
+  }
+
+  // A routine's return resumes the read or the write that called it. If its answer is another
+  // routine, that one takes its place.
+  claim if opcode is :leave and was.stack.running().call.purpose is not :call and succeeds {
+    call = was.stack.running().call
+    was.top() is some(answer)
+      and if answer is :routine(link) {
+        @callers() == was.callers()
+          and @enclosing_serial() == link.frame.serial
+          and @stack.running().call.called_from == call.called_from
+          and @stack.running().call.purpose == call.purpose
+          and @stack.running().call.procedure == link.target
+          and @has_variables_from(was.words[..call.start])
+          and result == link.target + 1
+      } else {
+        @stack.frames == was.callers()
+          and result == call.called_from + 1
+          and if call.purpose is :read {
+            @words == was.words[..call.start] + [was.dereferenced(answer)]
+          } else {
+            @has_assigned(answer, was, call.start)
+          }
+      }
+  }
+
+  // An indirect answer traps exactly when its frame has ended, as the routine's own has by then.
+  claim if opcode is :leave
+      and was.stack.frames.size > 1
+      and was.stack.running().call.purpose is not :call
+      and was.top() is some(:routine(link) | :reference(link) | :element(link, _)) {
+    (fails Trap.frame_ended)
+      == (not was.stack.has(link.frame) or link.frame.serial == was.stack.running().serial)
+  }
+
+  // No answer is ever kept in a routine's place, and a reference is never replaced either.
+  claim every frame in @stack.frames {
+    every place in frame.call.start..frame.call.end {
+      if frame.serial <= was.stack.calls
+          and was.words.get(place) is some(held)
+          and held.is_reference_or_routine() {
+        @words[place] == was.words[place]
+      }
+    }
+  }
+
+  // ---- Tail calls ----
 
   // A tail call runs inside the frame that a direct call would, but in the running frame's place.
   claim if opcode is :tail_call and succeeds {
@@ -63,6 +198,7 @@ inline fn Processor.execute(edit self, instruction: Instruction) -> Int fails Ha
     }
   }
 
+  // A tail call that traps changes no memory, and costs no cycles.
   claim if opcode is :tail_call and fails { @has_memory_of(was) and @work() == was.work() }
 
   // Whatever runs above a caller that's waiting, it keeps its operands and its share of the memory,
@@ -80,129 +216,17 @@ inline fn Processor.execute(edit self, instruction: Instruction) -> Int fails Ha
       }
   }
 
-  // A new procedure, routine or label is tied to a frame that's visible where it's created.
-  claim if opcode is :procedure | :routine | :label {
-    level = if opcode is :label { instruction.level } else { was.instructions[target].level - 1 }
-    succeeds == (level <= was.stack.level and was.words.size < was.max_height())
-      and if succeeds {
-        (opcode, @top()) is (:procedure, some(:procedure(link)))
-            | (:routine, some(:routine(link)))
-            | (:label, some(:label(link)))
-          and @words[..@words.size - 1] == was.words
-          and link.target == target
-          and @stack.has(link.frame)
-          and link.frame.serial == was.stack.seen_at(level).serial
-      }
-  }
-
-  // A passed procedure runs inside the frame that it's tied to, or traps if that has ended.
-  claim if opcode is :apply {
-    if was.top() is some(:procedure(link)) {
-      (fails Trap.frame_ended) == not was.stack.has(link.frame)
-        and succeeds
-          == (was.stack.has(link.frame)
-            and was.instructions[link.target].count == instruction.count
-            and was.can_enter(link.target, was.words.size - 1))
-        and if succeeds {
-          @has_called(link.target, was, :call, result)
-            and @enclosing_serial() == link.frame.serial
-            and @has_variables_from(was.words[..was.words.size - 1])
-        }
-    } else {
-      fails
-    }
-  }
-
-  // An outward jump resumes in its label's frame, or traps if that has ended.
-  claim if opcode is :go_to {
-    if was.top() is some(:label(link)) {
-      if was.stack.has(link.frame) {
-        succeeds
-          and result == link.target
-          and @stack.frames.is_prefix_of(was.stack.frames)
-          and @stack.running().serial == link.frame.serial
-          and @words == was.words[..@stack.running().call.end]
-      } else {
-        fails Trap.frame_ended
-      }
-    } else {
-      fails
-    }
-  }
-
-  // A return ends one frame, and resumes its caller just after the call, with the answer on top.
-  claim if opcode is :leave and was.stack.running().call.purpose is :call {
-    call = was.stack.running().call
-    if was.stack.frames.size > 1 and was.top() is some(answer) {
-      succeeds
-        and result == call.called_from + 1
-        and @stack.frames == was.callers()
-        and @words == was.words[..call.start] + [answer]
-    } else {
-      fails
-    }
-  }
-
-  // A routine's return resumes the read or the write that called it. If its answer is another
-  // routine, that one takes its place.
-  claim if opcode is :leave and was.stack.running().call.purpose is not :call and succeeds {
-    call = was.stack.running().call
-    was.top() is some(answer)
-      and if answer is :routine(link) {
-        @callers() == was.callers()
-          and @enclosing_serial() == link.frame.serial
-          and @stack.running().call.called_from == call.called_from
-          and @stack.running().call.purpose == call.purpose
-          and @stack.running().call.procedure == link.target
-          and @has_variables_from(was.words[..call.start])
-          and result == link.target + 1
-      } else {
-        @stack.frames == was.callers()
-          and result == call.called_from + 1
-          and if call.purpose is :read {
-            @words == was.words[..call.start] + [was.dereferenced(answer)]
-          } else {
-            @has_assigned(answer, was, call.start)
-          }
-      }
-  }
-
-  // An indirect answer traps exactly when its frame has ended, as the routine's own has by then.
-  claim if opcode is :leave
-      and was.stack.frames.size > 1
-      and was.stack.running().call.purpose is not :call
-      and was.top() is some(:routine(link) | :reference(link) | :element(link, _)) {
-    (fails Trap.frame_ended)
-      == (not was.stack.has(link.frame) or link.frame.serial == was.stack.running().serial)
-  }
-
-  // Every read or write of a routine calls it, inside the frame that it's tied to.
-  claim if was.accessed(instruction) is some(:routine(link)) {
-    height = was.height_after_access(opcode)
-    (fails Trap.frame_ended) == not was.stack.has(link.frame)
-      and succeeds == (was.stack.has(link.frame) and was.can_enter(link.target, height))
-      and if succeeds {
-        @has_called(link.target, was, if opcode is :load | :read { :read } else { :write }, result)
-          and @enclosing_serial() == link.frame.serial
-          and @has_variables_from(was.words[..height])
-      }
-  }
-
-  // No answer is ever kept in a routine's place, and a reference is never replaced either.
-  claim every frame in @stack.frames {
-    every place in frame.call.start..frame.call.end {
-      if frame.serial <= was.stack.calls
-          and was.words.get(place) is some(held)
-          and held.is_reference_or_routine() {
-        @words[place] == was.words[place]
-      }
-    }
-  }
+  // ---- Frames and scope registers ----
 
   // Nothing else starts or ends a frame.
   claim opcode is :call | :tail_call | :apply | :go_to | :leave
     or was.accessed(instruction) is some(:routine(_))
     or @stack == was.stack
+
+  // A frame is either as it was, or has a serial that none has had, so one that has ended stays so.
+  claim @stack.calls >= was.stack.calls and every position, frame in @stack.frames {
+    frame.serial > was.stack.calls or was.stack.frames.get(position) == frame
+  }
 
   // Only the registers that differ are loaded, unless this is a return and a call in one.
   claim (opcode is :leave
@@ -213,12 +237,9 @@ inline fn Processor.execute(edit self, instruction: Instruction) -> Int fails Ha
   // Then it's just one of each, and their own claims say the same.
   claim FrameStack.unwind_to.calls.size <= 1 and FrameStack.enter.calls.size <= 1
 
-  // A frame is either as it was, or has a serial that none has had, so one that has ended stays so.
-  claim @stack.calls >= was.stack.calls and every position, frame in @stack.frames {
-    frame.serial > was.stack.calls or was.stack.frames.get(position) == frame
-  }
+  // ---- Variables ----
 
-  // Any other read pushes the value as it is.
+  // Unless it calls a routine, a read pushes the value as it is.
   claim if opcode is :load | :read and succeeds {
     was.accessed(instruction) is some(word)
       and if word is not :routine(_) {
@@ -243,6 +264,18 @@ inline fn Processor.execute(edit self, instruction: Instruction) -> Int fails Ha
       }
   }
 
+  // A plain variable takes one memory cycle at any depth, and a store changes no other.
+  claim if opcode is :load | :store and succeeds {
+    was.named_place(instruction) is some(place)
+      and if not was.words[place].is_reference_or_routine() {
+        @work() == was.work() + 1
+          and if opcode is :store {
+            was.top() is some(value)
+              and @words == was.words[..was.words.size - 1].with_item_at(place, value)
+          }
+      }
+  }
+
   // `reference` chooses the variable that `load` would.
   claim if opcode is :reference {
     if was.named_place(instruction) is some(place) and was.words.size < was.max_height() {
@@ -259,18 +292,6 @@ inline fn Processor.execute(edit self, instruction: Instruction) -> Int fails Ha
     } else {
       fails
     }
-  }
-
-  // A plain variable takes one memory cycle at any depth, and a store changes no other.
-  claim if opcode is :load | :store and succeeds {
-    was.named_place(instruction) is some(place)
-      and if not was.words[place].is_reference_or_routine() {
-        @work() == was.work() + 1
-          and if opcode is :store {
-            was.top() is some(value)
-              and @words == was.words[..was.words.size - 1].with_item_at(place, value)
-          }
-      }
   }
 
   // A write through a reference changes only the variable or the element that it leads to.
@@ -292,27 +313,7 @@ inline fn Processor.execute(edit self, instruction: Instruction) -> Int fails Ha
   // Nor does an instruction that traps.
   claim if fails { was.words[..@stack.running().call.end].is_prefix_of(@words) }
 
-  // Each integer that's output is added to the results, and none is ever lost.
-  claim if opcode is :output and was.top() is some(:integer(number)) {
-    succeeds and @results == was.results + [number]
-  } else {
-    @results == was.results
-  }
-
-  // However a procedure, a routine or a label is passed around, it's never tied to another frame.
-  claim opcode is :procedure | :routine | :label or every word in @words {
-    if word is :procedure(_) | :routine(_) | :label(_) { was.holds(word) }
-  }
-
-  claim every word in @arrays.elements { word is :unset or was.holds(word) }
-
-  // Nor is an array, and only `element` makes a reference to an element. So `index` never does.
-  claim every word in @words {
-    if (word is :array(_) and opcode is not :array | :copy)
-        or (word is :element(_, _) and opcode is not :element) {
-      was.holds(word)
-    }
-  }
+  // ---- Arrays ----
 
   // `array` makes an array of unset elements exactly when it fits, however many bits its size
   // takes.
@@ -396,6 +397,29 @@ inline fn Processor.execute(edit self, instruction: Instruction) -> Int fails Ha
       and (@arrays.contents(array) == was.arrays.contents(array)
         or (succeeds and was.written_array(instruction) == array))
   }
+
+  // An array is never tied to another frame, and only `element` makes a reference to an element. So
+  // `index` never does.
+  claim every word in @words {
+    if (word is :array(_) and opcode is not :array | :copy)
+        or (word is :element(_, _) and opcode is not :element) {
+      was.holds(word)
+    }
+  }
+
+  // An element is unset, or holds a word that the machine already had.
+  claim every word in @arrays.elements { word is :unset or was.holds(word) }
+
+  // ---- Results ----
+
+  // Each integer that's output is added to the results, and none is ever lost.
+  claim if opcode is :output and was.top() is some(:integer(number)) {
+    succeeds and @results == was.results + [number]
+  } else {
+    @results == was.results
+  }
+
+  // ---- The code ----
 
   match instruction.opcode {
     :halt => fail Halt {}

@@ -1,10 +1,26 @@
 // The terms that the claims on `Processor.execute` and `Processor.run` use. None of this runs.
 part of processor
 
+// ---- The memory ----
+
 // The top operand. A variable isn't one, and nor is an operand of the caller's.
 spec fn Processor.top(self) -> Word? {
   if @words.size > @stack.running().call.end { @words[@words.size - 1] } else { none }
 }
+
+// How many variables and operands the arrays leave room for.
+spec fn Processor.max_height(self) -> Int { @limits.words - @arrays.word_count }
+
+spec fn Processor.holds(self, word: Word) -> Bool { @words.has(word) or @arrays.elements.has(word) }
+
+spec fn Processor.has_memory_of(self, other: Processor) -> Bool {
+  @stack == other.stack
+    and @words == other.words
+    and @arrays == other.arrays
+    and @results == other.results
+}
+
+// ---- Calls ----
 
 spec fn Processor.callers(self) -> [Mark] { @stack.frames[..@stack.frames.size - 1] }
 
@@ -17,11 +33,6 @@ spec fn Processor.callers_words(self) -> Int {
 spec fn Processor.enclosing_serial(self) -> Int? {
   @stack.frames.get(@stack.running().enclosing)?.serial
 }
-
-// How many variables and operands the arrays leave room for.
-spec fn Processor.max_height(self) -> Int { @limits.words - @arrays.word_count }
-
-spec fn Processor.holds(self, word: Word) -> Bool { @words.has(word) or @arrays.elements.has(word) }
 
 // With `height` words on the stack, a procedure has its arguments, and room for its frame.
 spec fn Processor.can_enter(self, procedure: Int, height: Int) -> Bool {
@@ -66,6 +77,8 @@ spec fn Processor.has_variables_from(self, words: [Word]) -> Bool {
     and every place in words.size..@words.size { @words[place] is :unset }
 }
 
+// ---- Variables ----
+
 // Where a machine without registers would find the variable that an instruction names.
 spec fn Processor.named_place(self, instruction: Instruction) -> Int? {
   call = @stack.seen_at(instruction.level).call
@@ -90,12 +103,6 @@ spec fn Processor.height_after_access(self, opcode: Opcode) -> Int {
 spec fn Processor.referred_place(self, reference: Link) -> Int? {
   frame = try @stack.frames.get(reference.frame.position)
   if frame.serial == reference.frame.serial { frame.call.start + reference.target } else { none }
-}
-
-// The position of a link's array among all the arrays, unless its frame has ended.
-spec fn Processor.linked_array(self, link: Link) -> Int? {
-  frame = try @stack.frames.get(link.frame.position)
-  if frame.serial == link.frame.serial { frame.call.first_array + link.target } else { none }
 }
 
 // The variable that the top two operands choose, if they're a reference and a distance.
@@ -149,34 +156,12 @@ spec fn Processor.dereferenced(self, word: Word) -> Word {
   @words.get(place) else :unset
 }
 
-// The processor is as the latest instruction left it, or as it was at `start` if none has run.
-spec fn Processor.follows_on(self, start: Processor, next: Int) -> Bool {
-  (Processor.execute never called and @has_memory_of(start) and next == start.position)
-    or (last Processor.execute(after, _) returned position
-      and @has_memory_of(after)
-      and next == position)
-    or any Processor.execute(after, _) failed stop {
-      @has_memory_of(after)
-        and @position == after.position
-        and @status == match stop {
-          Halt(_) => :halted
-          Trap(trap) => :trapped(trap)
-        }
-    }
-}
+// ---- Arrays ----
 
-// There's an allowance of memory cycles, and that many or more have been used since `start`.
-spec fn Processor.has_used(self, max_cycles: Size?, start: Processor) -> Bool {
-  max_cycles is some(allowed) and @memory_cycles() - start.memory_cycles() >= allowed
-}
-
-spec fn Processor.memory_cycles(self) -> Int { @work() - @counted.instructions }
-
-spec fn Processor.has_memory_of(self, other: Processor) -> Bool {
-  @stack == other.stack
-    and @words == other.words
-    and @arrays == other.arrays
-    and @results == other.results
+// The position of a link's array among all the arrays, unless its frame has ended.
+spec fn Processor.linked_array(self, link: Link) -> Int? {
+  frame = try @stack.frames.get(link.frame.position)
+  if frame.serial == link.frame.serial { frame.call.first_array + link.target } else { none }
 }
 
 spec fn Processor.has_integers(self, count: Int) -> Bool {
@@ -242,3 +227,28 @@ spec fn Processor.has_made(self, bounds: [Bounds], was: Processor, height: Int) 
     and 0 <= height <= was.words.size
     and @words == was.words[..height] + [:array(link)]
 }
+
+// ---- Runs ----
+
+// The processor is as the latest instruction left it, or as it was at `start` if none has run.
+spec fn Processor.follows_on(self, start: Processor, next: Int) -> Bool {
+  (Processor.execute never called and @has_memory_of(start) and next == start.position)
+    or (last Processor.execute(after, _) returned position
+      and @has_memory_of(after)
+      and next == position)
+    or any Processor.execute(after, _) failed stop {
+      @has_memory_of(after)
+        and @position == after.position
+        and @status == match stop {
+          Halt(_) => :halted
+          Trap(trap) => :trapped(trap)
+        }
+    }
+}
+
+// There's an allowance of memory cycles, and that many or more have been used since `start`.
+spec fn Processor.has_used(self, max_cycles: Size?, start: Processor) -> Bool {
+  max_cycles is some(allowed) and @memory_cycles() - start.memory_cycles() >= allowed
+}
+
+spec fn Processor.memory_cycles(self) -> Int { @work() - @counted.instructions }
