@@ -47,3 +47,11 @@ test "a run that's cut into short batches by nearly full counts does all that it
   processor.run(9)
   expect processor.status is :ready and processor.cycles().instructions == 9
 }
+
+test longest_batch {
+  1                        => 1
+  20_000_000               => 1
+  max_instruction_work     => 1
+  max_instruction_work + 1 => 2
+  work_limit               => 134_217_728
+}

@@ -14,7 +14,7 @@ inline fn Processor.call(edit self, procedure: Int) -> Int fails Trap {
 }
 
 inline fn Processor.apply(edit self, argument_count: u8) -> Int fails Trap {
-  proved require @has_next() and @counts_fit_after(1)
+  proved require @has_next() and @counts_fit_after(follow_cost)
   claim if succeeds {
     (old @words).last() is some(:procedure(link)) and @has_entered(link, old @stack, result)
   }
@@ -94,7 +94,7 @@ inline fn Processor.tail_call(edit self, procedure: Int) -> Int fails Trap {
 }
 
 inline fn Processor.leave(edit self) -> Int fails Trap {
-  proved require @counts_fit_after(1 + frames.register_count)
+  proved require @counts_fit_after(max_return_cost + follow_cost)
 
   running = @stack.frames.size - 1
   if running == 0 { fail :no_caller }

@@ -45,9 +45,20 @@ spec fn Processor.work(self) -> Int {
     + @stack.register_loads
 }
 
+// The work is within one instruction of its limit, so a helper can add its cycles without overflow.
 pub spec fn Processor.counts_fit(self) -> Bool { @counts_fit_after(0) }
 
-// For a helper that may count some cycles of its own, and then call another that counts.
+// For a helper that counts some cycles, and then calls another that requires `counts_fit`. It gives
+// the most that it counts before that call, as a sum of the costs below.
 spec fn Processor.counts_fit_after(self, cycles: Int) -> Bool {
   @work() + cycles < work_limit + max_instruction_work
 }
+
+// `fetch` reads one variable.
+const fetch_cost = 1
+
+// `follow` reads one mark.
+const follow_cost = 1
+
+// A return reads its own mark, and one for each register that it loads, which level 0's never is.
+const max_return_cost = frames.register_count

@@ -1,6 +1,7 @@
 // Runs instructions until the program stops, or an allowance is used.
 part of processor
 
+// Instructions run in batches, and the cycles are only tested between those.
 pub fn Processor.run(edit self, max_instructions: Size, max_cycles: Size? = none) {
   proved require @counts_fit()
   claim terminates
@@ -49,13 +50,21 @@ pub fn Processor.run(edit self, max_instructions: Size, max_cycles: Size? = none
       return
     }
 
-    // Only the last of these can reach the limit or the allowance, so none of them has to test it.
-    batch = min(left, min(room, cycles_left else room).ceil_div(max_instruction_work))
+    work_left = min(room, cycles_left else room)
+    batch = min(left, longest_batch(work_left))
     @run_batch(batch)
     left -= batch
   }
 }
 
+// How many instructions can run with no test between them, so that only the last can use up the
+// work that's left. Each is taken to do `max_instruction_work`, which is over 8 billion.
+//
+// So any ordinary allowance of cycles makes every batch one instruction, and such a run is slower.
+// Without one, only the room in the counts limits a batch, at first to 2^27 instructions.
+inline fn longest_batch(work_left: Int) -> Int { work_left.ceil_div(max_instruction_work) }
+
+// Runs `size` instructions, unless one halts or traps. It tests no allowance and no count.
 inline fn Processor.run_batch(edit self, size: Size) {
   proved require @work() + (size - 1) * max_instruction_work < work_limit
   claim @counts_fit()

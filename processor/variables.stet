@@ -19,7 +19,8 @@ inline fn Processor.locate(self, instruction: Instruction) -> Int fails Trap {
 }
 
 inline fn Processor.load(edit self, place: Int) -> Int fails Trap {
-  proved require 0 <= place < @words.size and @has_next() and @counts_fit_after(2)
+  proved require 0 <= place < @words.size and @has_next()
+  proved require @counts_fit_after(fetch_cost + follow_cost)
 
   word = @fetch(place)
   :integer(number) = word else return @read(word)
@@ -28,7 +29,8 @@ inline fn Processor.load(edit self, place: Int) -> Int fails Trap {
 }
 
 inline fn Processor.store(edit self, place: Int) -> Int fails Trap {
-  proved require 0 <= place < @stack.running().call.end and @has_next() and @counts_fit_after(2)
+  proved require 0 <= place < @stack.running().call.end and @has_next()
+  proved require @counts_fit_after(fetch_cost + follow_cost)
 
   if @words[place].is_indirect() { return @write(@fetch(place)) }
   @assign(place)
@@ -37,7 +39,7 @@ inline fn Processor.store(edit self, place: Int) -> Int fails Trap {
 
 // Pushes the value that a word stands for. If it's a routine, `leave` brings its answer back here.
 inline fn Processor.read(edit self, word: Word) -> Int fails Trap {
-  proved require @accepts(word) and @has_next() and @counts_fit_after(1)
+  proved require @accepts(word) and @has_next() and @counts_fit_after(follow_cost)
   claim if word is :routine(link) and succeeds { @has_entered(link, old @stack, result) }
   claim if word is :routine(link) and not (old @stack).has(link.frame) { fails :frame_ended }
 
@@ -56,7 +58,7 @@ inline fn Processor.read(edit self, word: Word) -> Int fails Trap {
 // Pops a value into the variable that a word stands for. While a routine finds that variable, the
 // value waits among the operands.
 inline fn Processor.write(edit self, word: Word) -> Int fails Trap {
-  proved require @accepts(word) and @has_next() and @counts_fit_after(1)
+  proved require @accepts(word) and @has_next() and @counts_fit_after(follow_cost)
   claim if word is :routine(link) and succeeds { @has_entered(link, old @stack, result) }
   claim if word is :routine(link) and not (old @stack).has(link.frame) { fails :frame_ended }
 
@@ -105,7 +107,7 @@ inline fn Processor.refer(edit self, place: Int, variable: Link) fails Trap {
 }
 
 inline fn Processor.index(edit self) fails Trap {
-  proved require @counts_fit_after(1)
+  proved require @counts_fit_after(follow_cost)
 
   distance = @pop_integer()
   :reference(link) = @pop() else fail :wrong_kind
