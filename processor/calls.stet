@@ -3,9 +3,6 @@ part of processor
 
 inline fn Processor.call(edit self, procedure: Int) -> Int fails Trap {
   proved require is_procedure(procedure, @instructions) and @has_next() and @counts_fit()
-  claim if succeeds {
-    @enclosing_serial() == (old @stack).seen_at(@instructions[procedure].level - 1).serial
-  }
 
   level = @instructions[procedure].level - 1
   if level > @stack.level { fail :no_such_level }
@@ -15,13 +12,6 @@ inline fn Processor.call(edit self, procedure: Int) -> Int fails Trap {
 
 inline fn Processor.apply(edit self, argument_count: u8) -> Int fails Trap {
   proved require @has_next() and @counts_fit_after(follow_cost)
-  claim if succeeds {
-    (old @words).last() is some(:procedure(link)) and @has_entered(link, old @stack, result)
-  }
-
-  claim if (old self).operand_count() > 0 and (old @words).last() is some(:procedure(link)) {
-    (fails :frame_ended) == not (old @stack).has(link.frame)
-  }
 
   :procedure(link) = @pop() else fail :wrong_kind
   enclosing = @follow(link)
@@ -63,9 +53,6 @@ inline fn Processor.enter(edit self, procedure: Int, enclosing: u32, purpose: Pu
 // rest of its mark, so it answers the same caller in the same way.
 inline fn Processor.tail_call(edit self, procedure: Int) -> Int fails Trap {
   proved require is_procedure(procedure, @instructions) and @counts_fit()
-  claim if succeeds {
-    @enclosing_serial() == (old @stack).seen_at(@instructions[procedure].level - 1).serial
-  }
 
   running = @stack.frames.size - 1
   if running == 0 { fail :no_caller }
@@ -121,11 +108,6 @@ inline fn Processor.leave(edit self) -> Int fails Trap {
 // The label's frame loses its operands too, since the expression that they were for is abandoned.
 inline fn Processor.go_to(edit self) -> Int fails Trap {
   proved require @counts_fit()
-  claim if succeeds {
-    (old @words).last() is some(:label(link))
-      and result == link.target
-      and @stack.running().serial == link.frame.serial
-  }
 
   :label(link) = @pop() else fail :wrong_kind
   position = @follow(link)

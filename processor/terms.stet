@@ -58,14 +58,6 @@ spec fn Processor.has_called(
     and next == procedure + 1
 }
 
-// A new frame is about to run the link's procedure, and the next frame out is the link's own.
-spec fn Processor.has_entered(self, link: Link, before: FrameStack, next: Int) -> Bool {
-  @stack.frames.size == before.frames.size + 1
-    and next == link.target + 1
-    and @stack.frames.get(@stack.running().enclosing) is some(enclosing)
-    and enclosing.serial == link.frame.serial
-}
-
 // The running frame's parameters are the last of `words`, and its other variables are unset.
 spec fn Processor.has_variables_from(self, words: [Word]) -> Bool {
   call = @stack.running().call

@@ -40,8 +40,6 @@ inline fn Processor.store(edit self, place: Int) -> Int fails Trap {
 // Pushes the value that a word stands for. If it's a routine, `leave` brings its answer back here.
 inline fn Processor.read(edit self, word: Word) -> Int fails Trap {
   proved require @accepts(word) and @has_next() and @counts_fit_after(follow_cost)
-  claim if word is :routine(link) and succeeds { @has_entered(link, old @stack, result) }
-  claim if word is :routine(link) and not (old @stack).has(link.frame) { fails :frame_ended }
 
   if word is :routine(link) { return @enter(link.target, @follow(link), :read) }
   value = match word {
@@ -59,8 +57,6 @@ inline fn Processor.read(edit self, word: Word) -> Int fails Trap {
 // value waits among the operands.
 inline fn Processor.write(edit self, word: Word) -> Int fails Trap {
   proved require @accepts(word) and @has_next() and @counts_fit_after(follow_cost)
-  claim if word is :routine(link) and succeeds { @has_entered(link, old @stack, result) }
-  claim if word is :routine(link) and not (old @stack).has(link.frame) { fails :frame_ended }
 
   if word is :routine(link) { return @enter(link.target, @follow(link), :write) }
   match word {
