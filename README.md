@@ -1,13 +1,23 @@
 # scopemachine
-A Stet package that emulates an invented processor for nested procedures, in the spirit of the
-machines that were built for ALGOL 60. Code names a variable by nesting level and offset, and 32
-scope registers point to the visible frame at each level. Procedures and labels can be passed, and
-a parameter can be a routine that's evaluated on every read. A tail call reuses its frame's place.
-Arrays get their bounds at run time, and subscripts are checked. You give it instruction bytes, and
-get back results, frame chains and memory cycles.
+This Stet package emulates an invented processor for nested procedures, in the spirit of the
+machines that were built for ALGOL 60. It's for people who study such languages, and want to see
+what their programs do on that kind of hardware. You give it a program, as instruction bytes or in
+assembly language. You can then run it or step through it, and read its results, its frames and the
+memory cycles that it took.
 
-## Using it
-Add it to a project with `stet add DIR history/scopemachine`, where DIR is this folder.
+It's proved that no program can crash or hang the one that runs it, and that the machine keeps its
+rules of scope. Arithmetic, decoding and the assembler's output are only tested.
+[What's proved](#whats-proved) has the rest.
+
+## Running a program
+Make a project and add the package to it, where DIR is the full path of this folder.
+
+    stet new example tool empty
+    cd example
+    stet add DIR history/scopemachine
+
+Put this in src/main.stet. Its program passes the expression `count := count + 1` to a procedure,
+which reads it twice.
 
 ```stet
 import history/scopemachine { Machine }
@@ -45,44 +55,25 @@ fn main() {
   Console.print("{status} with {machine.results()} in {machine.cycles().memory()} memory cycles")
 }
 ```
-That prints `halted with [41, 42] in 17 memory cycles`.
-
-| Call | What it does |
-|-|-|
-| `Machine.new(code, arguments, limits)` | Loads bytes, and gives the main program its integers. It fails with `InvalidCode` or `CannotStart`. |
-| `run(max_instructions)` | Returns `:halted` or `:trapped(trap)`, which are final, or `:ready` if there's more to run. `run(1)` takes one step. |
-| `run(max_instructions, max_cycles)` | The same, but no instruction starts once this run has used `max_cycles` memory cycles or more, so 0 runs nothing. One that has started is finished. Each allowance can be up to 2^56. |
-| `results()` | The integers that have been output |
-| `address()` | The next instruction, or the one that halted or trapped |
-| `call_chain()` | Every live frame with its variables and arrays, oldest first |
-| `scope_chain()` | The frames in the scope registers, from level 0 |
-| `call_outline()`, `scope_outline()` | The same frames in the same order, each as an `Outline` of its `serial`, `level`, `enclosing` and `procedure`. They copy no variables or arrays, so use them to trace a run. |
-| `cycles()` | The counts under [Cycles](#cycles) |
-| `assembler.assemble(text)` | Turns text like the above into bytes, or fails with `InvalidLine` |
-
-Frames, arrays, outlines and lists of them print on one line, with every field named. If a main
-program is given [40] and stores a new array with bounds 1 to 2, `"{machine.call_chain()}"` and
-`"{machine.call_outline()}"` are:
-
-    [Frame { serial: 0, level: 0, enclosing: none, procedure: 0, variables: [integer(40), array(ArrayId { frame: 0, place: 0 })], arrays: [Array { bounds: [Bounds { lower: 1, upper: 2 }], elements: [unset, unset] }] }]
-    [Outline { serial: 0, level: 0, enclosing: none, procedure: 0 }]
-
-A line of assembly ends at LF, at CR LF or at a lone CR, and at nothing else. Each counts as one
-line in a mistake's line number.
-
-`Limits` is the size of the machine's memory: by default 2^24 words and 2^22 frames. Yours is only
-taken as the stack grows, up to about 570 MB with those limits, and 8 bytes for each result.
-Variables, bounds and elements don't reuse one another's space, so a program that fills the machine
-with each in turn takes about 1.3 GB. The code takes 20 bytes for each instruction, and each chain
-that you ask for is a copy. The trap `out_of_words` says that "the stack has reached Limits.words",
-but it also covers one array or frame that's too large, even if the stack is nearly empty.
+`stet run src/main.stet` then prints `halted with [41, 42] in 17 memory cycles`.
 
 The demo runs Jensen's device, Knuth's man or boy test, a matrix product and a dangling procedure,
-and traces the scope registers through a run. Its programs are the .asm files in demo/.
+and traces the scope registers through a run. Its programs are the .asm files in demo/. Run it from
+this folder.
 
     stet build demo/main.stet -o tmp/demo && tmp/demo
 
 ## The machine
+This is a stack machine, so instructions pop their operands and push their answers. Procedures can
+be nested inside one another. The main program is at **level** 0, and a procedure is one level
+deeper than the one that it's nested in. Each call gets a frame for its variables, and code names a
+variable by its level and its offset in that frame. There's a **scope register** for each of the 32
+levels, which points to the frame that's visible there, so reaching a variable takes no search.
+
+Procedures and labels can be passed as arguments. So can a **reference** to a variable, or a
+**routine**, which is a procedure that the machine calls whenever the parameter is read or written.
+That's how ALGOL's call by name works.
+
 A **word** is tagged as an integer of 64 bits, a procedure, a label, an array, a reference or a
 routine. All but an integer belong to a frame, and trap with `frame_ended` if they're used after it
 has ended. References and routines are *indirect*: they can be arguments and answers, but can't be
@@ -90,7 +81,8 @@ stored. Loading or storing a parameter that holds one goes through it.
 
 A **frame** has a mark, then its parameters and other variables, and then its operands. The mark
 says where to return to and which frame encloses it. Variables that aren't parameters start unset,
-and reading one traps. Code starts with the main program's `begin`, at level 0.
+and reading one traps. Code starts with the main program's `begin`, at level 0. Its frame has the
+**serial** 0, and the others count up in the order that they're entered.
 
 An **instruction** is an opcode byte and then its fields, which are little-endian. A `level` (0 to
 31) or a `count` takes 1 byte, an `offset` or `locals` 2, an `address` 4, and a signed `number` 8.
@@ -130,8 +122,10 @@ All the code is checked before any runs. An `address` has to be the start of an 
 `array`, an `element` or a `bounds` can't be 0.
 
 A routine's answer is read or written in its turn. So one that stands for `a[i]` answers with a
-reference, and writing to one that answers with a plain value traps. `trap.message` explains each
-trap, and processor.stet lists them.
+reference, and writing to one that answers with a plain value traps.
+
+A **trap** stops the program for good, when it does something invalid or runs out of room.
+`trap.message` explains each one, and traps.stet lists them.
 
 ### Tail calls
 `tail_call` gives up the running frame's variables, remaining operands and arrays, and their words
@@ -139,21 +133,26 @@ are free for the procedure. The call chain gets no longer, so a loop can be writ
 The answer goes where the running frame's would have gone, and if that's a routine's frame, it's
 read or written in its turn.
 
-The new frame has a new serial, and the old one has ended. So an argument that belongs to the old
-one, such as its array or a reference to its variable, traps with `frame_ended` when it's used.
+The new frame has the next serial, even for the same procedure, and the old one has ended. So an
+argument that belongs to the old one, such as its array, its routine or a reference to its variable,
+is passed as it is, and traps with `frame_ended` only when it's used.
 
 It checks for traps in this order. They cost no cycles, and leave the frames as they were.
 1. `no_caller`, in the main program.
 2. `no_such_level` and then `missing_operand`, as for `call`.
 3. `out_of_words`, if the new variables don't fit once the running frame's words are free.
 4. `frame_ended`, if the procedure is nested directly inside the running one, since it needs the
-   frame that would end. Use `call` for that.
+   frame that would end. Use `call` and `leave` for that.
 
 ### Arrays
 Bounds are any integers, and are inclusive. If any upper bound is below its lower, the array has no
 elements. An array can be stored, passed and returned, which shares its elements. It belongs to the
 frame that ran `array` or `copy`, and lasts until that frame ends, surviving a `go_to` into it.
 Until then, each bound and each element counts as one of the machine's words.
+
+So an array that's made in a loop keeps its words until the frame ends, even if nothing refers to it
+any more, and the loop can run out of words. A block that declares an array therefore needs a frame
+of its own. Compile it as a procedure, and call that.
 
 An element holds whatever can be stored in a variable. Its reference works as any other, except that
 `index` on it traps with `wrong_kind`.
@@ -164,11 +163,6 @@ The four instructions check for traps in this order:
 3. `wrong_dimensions`, for too few or too many subscripts, or a dimension that isn't there.
 4. `out_of_bounds`, if any subscript is outside its own dimension.
 5. `out_of_words`, if what's made and pushed doesn't fit once the operands are popped.
-
-In both chains, a frame's `arrays` are in the order made, each with its `bounds` and its `elements`,
-the last subscript varying fastest. An array word is reported as `:array(ArrayId { frame, place })`,
-with its frame's serial and its place in that list. An element's reference is reported as
-`:element(Element { array, place })`. Places count from 0.
 
 ### Cycles
 A memory cycle reads or writes one variable or one mark, and `cycles().memory()` adds those up.
@@ -191,10 +185,78 @@ variables.
 | `copy`, after its mark read | 1 read and 1 write for each bound and element |
 | Any of those four that traps | Only its mark read, if it got that far |
 
+### Memory
+`Limits` is the size of the machine's memory, which by default is 2^24 `words` and 2^22 `frames`. A
+program that needs more traps with `out_of_words` or `out_of_frames`. The message of `out_of_words`
+is "the stack has reached Limits.words", but that trap also covers one array or frame that's too
+large, even if the stack is nearly empty.
+
+Your own memory is only taken as the stack grows, up to about 570 MB with those limits, and 8 bytes
+for each result. Variables, bounds and elements don't reuse one another's space, so a program that
+fills the machine with each in turn takes about 1.3 GB. The code takes 20 bytes for each
+instruction, and each chain that you ask for is a copy.
+
+## The assembly language
+- **Instructions.** A line has at most one. Write its name as in the table above, and then its
+  fields in order, as in `load 1 0`. Spaces or tabs separate them. Numbers are decimal, and each has
+  to fit its field.
+- **Comments.** A `;` starts a comment, which runs to the end of its line. Blank lines are ignored.
+- **Labels.** `again:` at the start of a line names the address of the next instruction. That can
+  follow on the same line, after a space.
+- **Names.** `count = 0 0`, on a line of its own, names any numbers, such as a variable's level and
+  offset. A name or a label can stand for its numbers in any instruction, before or after it's
+  defined. It starts with an ASCII letter or `_`, and can be defined only once. It may be spelled as
+  an instruction is, so `jump halt` goes to the label `halt:`.
+- **Line endings.** A line ends at LF, at CR LF or at a lone CR, and at nothing else. Each counts as
+  one line in a mistake's line number, and the first line is 1.
+
+The assembler checks only the text. `Machine.new` decides whether the bytes are a valid program.
+
+## The package's calls
+| Call | What it does |
+|-|-|
+| `Machine.new(code, arguments, limits)` | Loads bytes, and gives the main program its integers. The arguments and the [limits](#memory) can be left out. It fails with `InvalidCode` or `CannotStart`. |
+| `run(max_instructions)` | Returns `:halted` or `:trapped(trap)`, which are final, or `:ready` if there's more to run. `run(1)` takes one step. |
+| `run(max_instructions, max_cycles)` | Does the same, but no instruction starts once this run has used `max_cycles` memory cycles or more, so 0 runs nothing. One that has started is finished. Each allowance can be up to 2^56. |
+| `results()` | Returns the integers that have been output. |
+| `address()` | Returns the address of the next instruction, or of the one that halted or trapped. |
+| `call_chain()` | Lists every live frame with its variables and arrays, oldest first. |
+| `scope_chain()` | Lists the frames in the scope registers, from level 0. |
+| `call_outline()`, `scope_outline()` | List the same frames in the same order, each as an `Outline` of its `serial`, `level`, `enclosing` and `procedure`. They copy no variables or arrays, so use them to trace a run. |
+| `cycles()` | Returns the counts under [Cycles](#cycles). |
+| `assembler.assemble(text)` | Turns [assembly language](#the-assembly-language) into bytes, or fails with `InvalidLine` |
+
+In both chains, a frame's `arrays` are in the order made, each with its `bounds` and its `elements`,
+the last subscript varying fastest. An array word is reported as `:array(ArrayId { frame, place })`,
+with its frame's serial and its place in that list. An element's reference is reported as
+`:element(Element { array, place })`. Places count from 0.
+
+Frames, arrays, outlines and lists of them print on one line, with every field named. If a main
+program is given [40] and stores a new array with bounds 1 to 2, `"{machine.call_chain()}"` and
+`"{machine.call_outline()}"` are:
+
+    [Frame { serial: 0, level: 0, enclosing: none, procedure: 0, variables: [integer(40), array(ArrayId { frame: 0, place: 0 })], arrays: [Array { bounds: [Bounds { lower: 1, upper: 2 }], elements: [unset, unset] }] }]
+    [Outline { serial: 0, level: 0, enclosing: none, procedure: 0 }]
+
 ## What's proved
-These hold for any code, arguments and limits. Those about instructions are claims on
-`Processor.execute`. They say what an instruction does once it's decoded, and decoding it rightly is
-only tested. Where they give a cost, what's proved is the total, `cycles().memory()`.
+In short, these are proved for any code, arguments and limits:
+- The package never crashes or hangs, so long as your own memory lasts, and a run starts no
+  instruction once it has used either allowance.
+- A passed procedure runs inside the frame that it was tied to when it was created, and traps if
+  that frame has ended. Every read or write of a routine calls it.
+- The scope registers always match the chain of enclosing frames, and only those that differ are
+  loaded. A plain variable takes one memory cycle at any depth.
+- Tail calls don't pile up frames or words, and their answer reaches the original caller.
+- A write changes just its own variable or element, and subscripts reach their own element or trap.
+
+Decoding, the assembler's output, arithmetic, and most details of traps and costs are only tested.
+The tests include random and damaged programs with random arguments, which are compared with a plain
+machine that has no scope registers, and with a plain check of which code to refuse.
+
+### The proofs in full
+Those about instructions are claims in processor/execute.stet. They say what an instruction does
+once it's decoded. Where they give a cost, what's proved is the total, `cycles().memory()`. Some
+indexes and sums are still checked at run time, but those checks are proved never to fail.
 
 **No crash or hang**
 - No call of the package panics or runs forever. That covers `Machine.new`, `run`, the reports and
@@ -212,12 +274,7 @@ only tested. Where they give a cost, what's proved is the total, `cycles().memor
 - Code that the decoder accepts starts exactly when it has all its arguments and its variables fit.
   The arguments are its first variables, in order, and the rest are unset.
 
-**Scopes**
-- After every call, return and outward jump, the scope registers match the chain of frames that
-  enclose the running one.
-- Only the registers that differ are loaded. One above the running level counts as empty, so it
-  always differs, as does that of a tail call's new frame. A routine that answers with another
-  routine counts as a return and then a call.
+**Procedures and labels**
 - `call` runs its procedure inside the frame that's visible one level out from that procedure.
   Nothing checks that the procedure was declared there, so a compiler has to.
 - `procedure` and `routine` tie their word to the frame that `call` would use, and `label` to the
@@ -226,11 +283,10 @@ only tested. Where they give a cost, what's proved is the total, `cycles().memor
   the arguments unchanged, and succeeds whenever the call is valid and there's room.
 - `leave` resumes the caller just after its call, with the answer. `go_to` resumes in its label's
   own frame, without that frame's operands.
+
+**Routines**
 - Every read or write of a routine calls it, inside the frame that it's tied to. A parameter that
   holds a routine or a reference keeps it for as long as its frame lasts.
-- Calling a procedure, jumping to a label, or reading or writing through a routine or a reference
-  traps with `frame_ended` exactly when its frame has ended. That goes for a routine's answer too.
-  A frame that has ended never counts as live again.
 
 **Tail calls**
 - `tail_call` ends the running frame, and runs its procedure in that place, inside the frame that
@@ -244,6 +300,16 @@ only tested. Where they give a cost, what's proved is the total, `cycles().memor
 - It traps exactly as listed under [Tail calls](#tail-calls), and then changes no memory and costs
   no cycles. Otherwise it costs the total under [Cycles](#cycles).
 
+**Frames and scope registers**
+- After every call, return and outward jump, the scope registers match the chain of frames that
+  enclose the running one.
+- Only the registers that differ are loaded. One above the running level counts as empty, so it
+  always differs, as does that of a tail call's new frame. A routine that answers with another
+  routine counts as a return and then a call.
+- Calling a procedure, jumping to a label, or reading or writing through a routine or a reference
+  traps with `frame_ended` exactly when its frame has ended. That goes for a routine's answer too.
+  A frame that has ended never counts as live again.
+
 **Variables**
 - A level and an offset lead to the variable that following the chain would find, or else trap.
   Loading or storing a plain one costs one memory cycle, at any depth. The time that this takes on
@@ -254,10 +320,6 @@ only tested. Where they give a cost, what's proved is the total, `cycles().memor
 - Unless it calls a routine, a read or a write traps only if it's invalid or there's no room.
 - `reference` chooses the variable that `load` would, and `index` the one that's n further on in the
   same frame. Both pass on an indirect parameter, and succeed if they're valid and there's room.
-- `output` adds its integer to the results, and nothing else changes them.
-- `call_chain` and `scope_chain` report the right frames, with their serials, levels, enclosing
-  frames and integers, and their arrays' bounds and integers.
-- An outline has its full chain's frames in the same order, and agrees with it on all four fields.
 
 **Arrays**
 - `array` and `copy` give the running frame a new array exactly when their operands are valid and it
@@ -272,6 +334,12 @@ only tested. Where they give a cost, what's proved is the total, `cycles().memor
   when the array's frame has ended.
 - When they succeed, the four instructions cost the totals under [Cycles](#cycles). So the cost of
   `element` depends only on the number of dimensions.
+
+**Results and reports**
+- `output` adds its integer to the results, and nothing else changes them.
+- `call_chain` and `scope_chain` report the right frames, with their serials, levels, enclosing
+  frames and integers, and their arrays' bounds and integers.
+- An outline has its full chain's frames in the same order, and agrees with it on all four fields.
 
 ### What's only tested
 - That bytes are decoded to the right instructions, that the right code is refused, and what the
@@ -292,10 +360,6 @@ only tested. Where they give a cost, what's proved is the total, `cycles().memor
 - How the reports print, and the traps' messages.
 - That the assembler's memory is in proportion to its text.
 
-The tests include random and damaged programs with random arguments, which are compared with a plain
-machine that has no scope registers, and with a plain check of which code to refuse. Some indexes
-and sums are still checked at run time, but those checks are proved never to fail.
-
 ## Speed
 Reaching a variable reads one register, and reaching an element takes no search. An outward jump
 takes no longer for ending more frames or arrays.
@@ -307,3 +371,7 @@ for k = 22, which is millions of frames deep. A busy server can be half as fast.
 `max_cycles` tests it before each instruction, and does about a third to a half as many.
 
     stet build bench/main.stet -o tmp/bench && tmp/bench
+
+## Changing the package
+AGENTS.md says where the code and the tests are, and how to check a change. NOTES.md has the rules
+that must always hold, and a few finer points of the machine.

@@ -1,6 +1,7 @@
 #!/bin/sh
-# Adds the package to a new program, as a user would. There it prints the reports, and proves that
-# none of the package's calls panics. That takes minutes, so the gate leaves it out.
+# Adds the package to a new program, as a user would. There it runs README.md's example, prints the
+# reports, and proves that none of the package's calls panics. That takes minutes, so the gate
+# leaves it out.
 set -eu
 
 package=$(cd "$(dirname "$0")/.." && pwd)
@@ -14,6 +15,11 @@ stet add "$package" history/scopemachine > ../added 2>&1 || { cat ../added; exit
 # `stet add` only warns of an unproved guard, and doesn't say which it is. Look for one that
 # `stet check -v` lists for the added copy's processor.stet, but not for its scopemachine.stet.
 if grep 'unproved' ../added; then exit 1; fi
+
+# The example has to print what README.md says that it does.
+sed -n '/^```stet$/,/^```$/{/^```/!p;}' "$package/README.md" > src/main.stet
+printed=$(stet run src/main.stet)
+grep -F "then prints \`$printed\`" "$package/README.md" || { echo "It printed: $printed"; exit 1; }
 
 # Inside the package any record prints, so only a program that has added it can test this.
 cat > src/printing.tests <<'END'
