@@ -118,8 +118,8 @@ An **instruction** is an opcode byte and then its fields, which are little-endia
 | 53 | `copy` | Pops an array. Pushes a new one with the same bounds and the same words, unset ones included. |
 
 All the code is checked before any runs. An `address` has to be the start of an instruction. For
-`call`, `tail_call`, `procedure` and `routine` that's a `begin` at level 1 or deeper. The count of an
-`array`, an `element` or a `bounds` can't be 0.
+`call`, `tail_call`, `procedure` and `routine` that's a `begin` at level 1 or deeper. The count of
+an `array`, an `element` or a `bounds` can't be 0.
 
 A routine's answer is read or written in its turn. So one that stands for `a[i]` answers with a
 reference, and writing to one that answers with a plain value traps.
@@ -203,10 +203,10 @@ instruction, and each chain that you ask for is a copy.
 - **Comments.** A `;` starts a comment, which runs to the end of its line. Blank lines are ignored.
 - **Labels.** `again:` at the start of a line names the address of the next instruction. That can
   follow on the same line, after a space.
-- **Names.** `count = 0 0`, on a line of its own, names any numbers, such as a variable's level and
-  offset. A name or a label can stand for its numbers in any instruction, before or after it's
-  defined. It starts with an ASCII letter or `_`, and can be defined only once. It may be spelled as
-  an instruction is, so `jump halt` goes to the label `halt:`.
+- **Names.** A line such as `count = 0 0`, with spaces around the `=`, names any numbers, such as a
+  variable's level and offset. A name or a label can stand for its numbers in any instruction,
+  before or after it's defined. It starts with an ASCII letter or `_`, and can be defined only once.
+  It may be spelled as an instruction is, so `jump halt` goes to the label `halt:`.
 - **Line endings.** A line ends at LF, at CR LF or at a lone CR, and at nothing else. Each counts as
   one line in a mistake's line number, and the first line is 1.
 
